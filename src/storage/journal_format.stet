@@ -31,8 +31,8 @@ pub Commit is Bytes { is_saved = true }
 pub data Replay {
   places: PageMap,
   last_number: u64,
-  listed_count: Int,  // the number of places that the commits list, including outdated ones
-  is_sealed: Bool,    // whether the journal ends in the last commit's seal
+  listed_count: i128,  // the number of places that the commits list, including outdated ones
+  is_sealed: Bool,     // whether the journal ends in the last commit's seal
 }
 
 pub const signature = "circles journal 1\n"
@@ -62,12 +62,15 @@ fn decode_commit(input: [u8]) -> (Commit, [u8])? {
 }
 
 fn has_seal_after(input: [u8], last_number: u64) -> Bool {
-  input.find_all_bytes(seal_mark).any(at => {
-    seal = input[at..]
-    seal.le64(seal_mark.size) is some(number)
-      and number > last_number
-      and seal.starts_with(encode_seal(number))
-  })
+  var rest = input
+  while rest.find_bytes(seal_mark) is some(at) {
+    seal = rest[at..]
+    number = seal.le64(seal_mark.size) else return false
+    if number > last_number and seal.starts_with(encode_seal(number)) { return true }
+    rest = seal[1..]
+  }
+
+  false
 }
 
 // Applies each whole commit in turn, and ignores what a crash left after the last one.

@@ -1,0 +1,77 @@
+// The journal's file. The caller holds the folder's lock.
+import io
+import ./journal_format { Commit, PageMap, Replay, encode_commit, encode_seal }
+
+// The disk failed while a commit was being saved, so the next run may or may not find it.
+pub data Uncertain { cause: io.Error }
+
+// A journal that's ready for one more commit. All that it holds already is durable.
+pub type Journal { file: io.File, size: Size, next_number: u64 }
+
+// A journal is left to grow by this many places beyond twice what a new copy would list.
+const slack = 1024
+
+fn path_in(folder: Path) -> Path { "{folder}/journal" }
+
+pub fn exists(folder: Path) -> Bool { io.exists(path_in(folder)) }
+
+pub fn create(folder: Path) {
+  _ = start_afresh(folder, Commit { number: 0, places: Map() })
+}
+
+fn replay(folder: Path) -> Replay { journal_format.replay(io.read(path_in(folder))) }
+
+// Returns where each page is. It writes nothing, even after a crash.
+pub fn read_places(folder: Path) -> PageMap { replay(folder).places }
+
+// Recovers the journal if it needs that, and returns it with the place of each page.
+pub fn open_to_commit(folder: Path) -> (Journal, PageMap) {
+  state = replay(folder)
+  next_number = state.last_number + 1
+
+  // Without a seal, the last commit may be only in the system's cache, and if its sync failed, no
+  // later sync will save it. A new copy makes it durable, before the slots that it freed are
+  // reused.
+  if not state.is_sealed or state.listed_count > 2 * state.places.size + slack {
+    return (
+      start_afresh(folder, Commit { number: next_number, places: state.places }),
+      state.places,
+    )
+  }
+
+  (open_at_end(folder, next_number), state.places)
+}
+
+fn open_at_end(folder: Path, next_number: u64) -> Journal {
+  file = io.open_to_write(path_in(folder), create: false)
+  size = file.size()
+  Journal { file, size, next_number }
+}
+
+// Replaces the journal with one that has a single commit, which lists every page.
+fn start_afresh(folder: Path, commit: Commit) -> Journal {
+  io.save(path_in(folder), concat([journal_format.signature, encode_commit(commit)]))
+  var journal = open_at_end(folder, commit.number + 1)
+  journal.append(encode_seal(commit.number))
+  journal
+}
+
+fn Journal.append(edit self, bytes: [u8]) {
+  @file.write_at(@size, bytes)
+  @size += bytes.size
+}
+
+// Switches these pages to their new places, all at once. The places have to be durable already.
+pub fn Journal.commit(take self, places: PageMap) {
+  var journal = take self
+  number = journal.next_number
+  {
+    journal.append(encode_commit(Commit { number, places }))
+    journal.file.sync()
+  } catch cause {
+    fail Uncertain { cause }
+  }
+
+  // The commit is saved either way. A missing seal only makes the next writer copy the journal.
+  journal.append(encode_seal(number)) catch _ {}
+}

@@ -1,0 +1,51 @@
+import system { FakeDisk }
+import ./journal_format { PageId, Place }
+
+with Fs, Disk, FileInfo, FileControl = FakeDisk.new()
+
+fn pages_at(first_slot: u32, count: Size = 1) -> PageMap {
+  Map.of_pairs(
+    List.filled_by(
+      count,
+      number => (
+        PageId { area: 0, number: u32(number) },
+        Place { slot: first_slot + u32(number), checksum: 7 },
+      ),
+    )
+  )
+}
+
+fn commit_places(places: PageMap) {
+  (journal, _) = open_to_commit(".")
+  journal.commit(places)
+}
+
+test "a commit survives a power cut" {
+  create(".")
+  expect read_places(".").is_empty()
+  commit_places(pages_at(1))
+  commit_places(pages_at(2))
+  Disk.restart(0)
+  expect read_places(".") == pages_at(2)
+}
+
+test "a commit whose sync failed is made durable before anything builds on it" {
+  create(".")
+  (journal, _) = open_to_commit(".")
+  Disk.failing_syncs = 1
+  expect journal.commit(pages_at(1)) fails Uncertain { .. }
+
+  (_, places) = open_to_commit(".")
+  expect places == pages_at(1)
+  Disk.restart(0)
+  expect read_places(".") == pages_at(1)
+}
+
+test "the journal doesn't grow without end" {
+  create(".")
+  commit_places(pages_at(0, 600))
+  one_commit_size = io.read("journal").size
+  for round in 1..=12 { commit_places(pages_at(u32(round), 600)) }
+  expect io.read("journal").size < 6 * one_commit_size
+  expect read_places(".") == pages_at(12, 600)
+}
