@@ -63,6 +63,8 @@ fn Journal.append(edit self, bytes: [u8]) {
 
 // Switches these pages to their new places, all at once. The places have to be durable already.
 pub fn Journal.commit(take self, places: PageMap) {
+  claim if succeeds { io.File.sync returned _ }
+
   var journal = take self
   number = journal.next_number
   {

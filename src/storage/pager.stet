@@ -1,0 +1,145 @@
+// Pages of 32-bit words, with a cache, and changes that are saved whole or not at all.
+//
+// A changed page goes to a spare slot when it leaves the cache, so a change may be far larger than
+// memory. None of it counts until one commit in the journal lists the new places.
+import hint
+import io
+import ./damage { Damage }
+import ./journal { Journal }
+import ./journal_format { Area, PageId, PageMap, area_count }
+import ./page_file { Full, PageFile, page_size }
+
+pub const words_per_page = page_size / 4
+
+// The most pages to keep in memory.
+pub type CacheSize = Int where 1 <= it < 1 << 32
+
+pub type FolderProblem = no_store | store_exists
+
+type Frame { page: PageId, bytes: List<u8>, is_changed: Bool = false, was_used: Bool = true }
+
+pub type Pager {
+  file: PageFile,
+  saved: PageMap,
+  prepared: PageMap = Map(),  // the pages that this change has written to spare slots
+  cache_size: CacheSize,
+  frames: List<Frame> = [],
+  frame_numbers: List<List<u32?>> = List.filled(area_count, []),  // by area, and then by page
+  clock_hand: Size = 0,
+}
+
+// Makes an empty store, and the folder if it's missing.
+pub fn create(folder: Path) {
+  io.make_folders(folder)
+  _lock = io.lock("{folder}/")
+
+  // Pages without a journal are somebody's data too.
+  if journal.exists(folder) or page_file.has_pages(folder) { fail FolderProblem.store_exists }
+  page_file.create(folder)
+  journal.create(folder)
+}
+
+fn lock_store(folder: Path, is_shared: Bool) -> io.Lock {
+  if not journal.exists(folder) { fail FolderProblem.no_store }
+  io.lock("{folder}/", shared: is_shared)
+}
+
+// Runs `look` on the last commit. Readers run side by side, and wait for a change to end.
+pub fn view<T: Owned, E>(
+  folder: Path,
+  cache_size: CacheSize,
+  look: fn(edit Pager) -> T fails E | io.Error | Damage | Full,
+) -> T {
+  _lock = lock_store(folder, is_shared: true)
+  saved = journal.read_places(folder)
+  var pager = Pager { file: page_file.open_to_read(folder, saved), saved, cache_size }
+  look(edit pager)
+}
+
+// Runs `work`, and commits all that it wrote. If `work` fails, nothing is changed.
+pub fn change<T: Owned, E>(
+  folder: Path,
+  cache_size: CacheSize,
+  work: fn(edit Pager) -> T fails E | io.Error | Damage | Full,
+) -> T {
+  _lock = lock_store(folder, is_shared: false)
+  (log, saved) = journal.open_to_commit(folder)
+  var pager = Pager { file: page_file.open_to_write(folder, saved), saved, cache_size }
+  outcome = work(edit pager)
+  pager.commit(log)
+  outcome
+}
+
+fn Pager.commit(edit self, take log: Journal) {
+  // The journal names new pages only after they've been synced, and no page is written after that.
+  claim before Journal.commit(_, _) { io.File.sync returned _ }
+  claim before PageFile.write(_, _, _) { not io.File.sync called }
+  claim Journal.commit.calls.size <= 1
+
+  for number in 0..@frames.size { @write_back(number) }
+  if @prepared.is_empty() { return }
+  @file.sync()
+  log.commit(@prepared)
+}
+
+// Returns a word of an area. A word that has never been set is 0.
+pub inline fn Pager.word(edit self, area: Area, at: Size) -> u32 {
+  number = @frame_for(area, at / words_per_page)
+  @frames[number].bytes.load_le32(at % words_per_page * 4)
+}
+
+pub inline fn Pager.set_word(edit self, area: Area, at: Size, value: u32) {
+  number = @frame_for(area, at / words_per_page)
+  edit frame = @frames[number]
+  frame.bytes.store_le32(at % words_per_page * 4, value)
+  frame.is_changed = true
+}
+
+inline fn Pager.frame_for(edit self, area: Area, page_number: Size) -> u32 {
+  if @frame_numbers[area].get(page_number) is some(some(number)) {
+    @frames[number].was_used = true
+    return number
+  }
+
+  @load(PageId { area, number: u32(page_number) })
+}
+
+fn Pager.load(edit self, page: PageId) -> u32 {
+  hint.no_inline()
+  place = @prepared.get(page) else @saved.get(page)
+  bytes = if place is some(found) { @file.read(found) } else { List.filled(page_size, u8(0)) }
+
+  number = if @frames.size < @cache_size { @frames.size } else { @evict() }
+  if number == @frames.size {
+    @frames.push(Frame { page, bytes })
+  } else {
+    @frames[number] = Frame { page, bytes }
+  }
+
+  edit numbers = @frame_numbers[page.area]
+  if page.number >= numbers.size { numbers.grow_to(Int(page.number) + 1, none) }
+  numbers[page.number] = u32(number)
+  u32(number)
+}
+
+// Frees the next frame that hasn't been used since the clock hand last passed it.
+fn Pager.evict(edit self) -> Size {
+  loop {
+    number = @clock_hand
+    @clock_hand = (number + 1) % @frames.size
+    if replace(edit @frames[number].was_used, false) { continue }
+
+    @write_back(number)
+    page = @frames[number].page
+    @frame_numbers[page.area][page.number] = none
+    return number
+  }
+}
+
+fn Pager.write_back(edit self, number: Size) {
+  edit frame = @frames[number]
+  if not frame.is_changed { return }
+  place = @file.write(frame.bytes, @prepared.get(frame.page))
+  @prepared[frame.page] = place
+  frame.is_changed = false
+}
