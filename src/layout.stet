@@ -1,0 +1,48 @@
+// Where each field of each record is. These numbers are part of the saved format.
+import ./edges { Direction, Edges }
+import ./storage/index { Index }
+import ./storage/journal_format { Area }
+import ./storage/records { Chain, Field, Id, Table }
+
+pub type CompanyId = Id
+
+pub const companies = Table { area: 1, words: 9 }
+pub const companies_by_name = index_of(companies, buckets: 2)
+pub const company_name_start = companies.field(2)
+pub const company_name_size = companies.field(3)
+
+// Names, four bytes to a record.
+pub const name_word = Table { area: 3, words: 1 }.field(0)
+
+// From an owner to a company that it holds a stake in.
+pub const stakes = edges_in(
+  Table { area: 4, words: 8 },
+  buckets: 5,
+  first_outgoing: companies.field(4),
+  first_incoming: companies.field(5),
+)
+
+// An index uses words 0 and 1 of its table's records.
+fn index_of(table: Table, buckets: Area) -> Index {
+  Index {
+    first: Table { area: buckets, words: 1 }.field(0),
+    hash: table.field(0),
+    next: table.field(1),
+  }
+}
+
+// Edges use words 0 to 7 of their table's records.
+fn edges_in(table: Table, buckets: Area, first_outgoing: Field, first_incoming: Field) -> Edges {
+  Edges {
+    table,
+    by_ends: index_of(table, buckets),
+    forward: Direction {
+      far_end: table.field(2),
+      chain: Chain { first: first_outgoing, next: table.field(3), previous: table.field(4) },
+    },
+    backward: Direction {
+      far_end: table.field(5),
+      chain: Chain { first: first_incoming, next: table.field(6), previous: table.field(7) },
+    },
+  }
+}
