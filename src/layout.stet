@@ -5,6 +5,7 @@ import ./storage/journal_format { Area }
 import ./storage/records { Chain, Field, Id, Table }
 
 pub type CompanyId = Id
+pub type GroupId = Id
 
 pub const companies = Table { area: 1, words: 9 }
 pub const companies_by_name = index_of(companies, buckets: 2)
@@ -21,6 +22,21 @@ pub const stakes = edges_in(
   first_outgoing: companies.field(4),
   first_incoming: companies.field(5),
 )
+
+pub const groups = Table { area: 6, words: 8 }
+
+// All the groups, in order. The list's head is the only record of its table.
+const order_head = Table { area: 7, words: 2 }
+
+pub const group_order = Chain {
+  first: order_head.field(0),
+  next: groups.field(0),
+  previous: groups.field(1),
+}
+
+pub const last_group = order_head.field(1)
+pub const group_position_high = groups.field(2)
+pub const group_position_low = groups.field(3)
 
 // An index uses words 0 and 1 of its table's records.
 fn index_of(table: Table, buckets: Area) -> Index {
