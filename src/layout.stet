@@ -11,6 +11,7 @@ pub const companies = Table { area: 1, words: 9 }
 pub const companies_by_name = index_of(companies, buckets: 2)
 pub const company_name_start = companies.field(2)
 pub const company_name_size = companies.field(3)
+pub const company_group = companies.field(6)
 
 // Names, four bytes to a record.
 pub const name_word = Table { area: 3, words: 1 }.field(0)
@@ -23,20 +24,37 @@ pub const stakes = edges_in(
   first_incoming: companies.field(5),
 )
 
-pub const groups = Table { area: 6, words: 8 }
+pub const group_table = Table { area: 6, words: 8 }
+pub const group_size = group_table.field(4)
+
+pub const group_members = Chain {
+  first: group_table.field(5),
+  next: companies.field(7),
+  previous: companies.field(8),
+}
 
 // All the groups, in order. The list's head is the only record of its table.
 const order_head = Table { area: 7, words: 2 }
 
 pub const group_order = Chain {
   first: order_head.field(0),
-  next: groups.field(0),
-  previous: groups.field(1),
+  next: group_table.field(0),
+  previous: group_table.field(1),
 }
 
 pub const last_group = order_head.field(1)
-pub const group_position_high = groups.field(2)
-pub const group_position_low = groups.field(3)
+pub const group_position_high = group_table.field(2)
+pub const group_position_low = group_table.field(3)
+
+// From a group to another that it holds stakes in, with the number of those stakes.
+pub const links = edges_in(
+  Table { area: 8, words: 9 },
+  buckets: 9,
+  first_outgoing: group_table.field(6),
+  first_incoming: group_table.field(7),
+)
+
+pub const link_count = links.table.field(8)
 
 // An index uses words 0 and 1 of its table's records.
 fn index_of(table: Table, buckets: Area) -> Index {
