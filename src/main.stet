@@ -3,7 +3,7 @@ import cli
 import io
 import system
 import ./names { Name }
-import ./register { Refusal }
+import ./register { Refusal, Regrouping }
 import ./reports
 import ./storage/damage { Damage }
 import ./storage/journal { Uncertain }
@@ -31,6 +31,13 @@ table Exit    | code: u8 {
   output_lost | 5
 }
 
+fn describe(regrouping: Regrouping) -> Text {
+  match regrouping {
+    :unchanged => "no regrouping\n"
+    :fused(count) => "fused {count} groups into one\n"
+  }
+}
+
 // Returns what to print. The store is unlocked by then, so a slow reader holds up nobody.
 fn run(command: Command, cache: CacheSize) -> Text {
   match command {
@@ -39,8 +46,9 @@ fn run(command: Command, cache: CacheSize) -> Text {
       ""
     }
     :buy(store, owner, company) => {
-      pager.change(store.path(), cache, (edit pages) => register.buy(edit pages, owner, company))
-      ""
+      describe(
+        pager.change(store.path(), cache, (edit pages) => register.buy(edit pages, owner, company))
+      )
     }
     :stakes(store) => pager.view(store.path(), cache, reports.all_stakes)
   }

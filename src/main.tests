@@ -27,6 +27,14 @@ test "stakes are kept between runs, and each only once" with scenarios {
   })
 }
 
+test "a stake that closes a loop says how many groups it fused" with scenarios {
+  with_store("AB BC CD", () => {
+    expect output_of("buy s A C") == "no regrouping\n"
+    expect output_of("buy s C A") == "fused 3 groups into one\n"
+    expect output_of("buy s D B") == "fused 2 groups into one\n"
+  })
+}
+
 test "only init makes a store, and never over another" with scenarios {
   with_store("AB", () => {
     expect run_command("init s") == failure(1, "that folder already has a store")
