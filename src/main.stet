@@ -17,9 +17,14 @@ data Options {
 }
 
 type Command =
-  | init(store: cli.File)                             // make an empty store
+  | init(store: cli.File)  // make an empty store
   | buy(store: cli.File, owner: Name, company: Name)  // record a stake
-  | stakes(store: cli.File)                           // list every stake
+  | group(store: cli.File, company: Name)  // list the companies in this one's group
+  | together(store: cli.File, first: Name, second: Name)  // say whether they share a group
+  | list(store: cli.File)  // list every group of two or more
+  | counts(store: cli.File)  // list the number of stakes between groups
+  | stakes(store: cli.File)  // list every stake
+  | stats(store: cli.File)  // count the companies, stakes, groups and links
 
 Options is cli.Cli { command as "COMMAND" }
 
@@ -50,7 +55,14 @@ fn run(command: Command, cache: CacheSize) -> Text {
         pager.change(store.path(), cache, (edit pages) => register.buy(edit pages, owner, company))
       )
     }
+    :group(store, company) =>
+      pager.view(store.path(), cache, (edit pages) => reports.group_members(edit pages, company))
+    :together(store, a, b) =>
+      pager.view(store.path(), cache, (edit pages) => reports.are_together(edit pages, a, b))
+    :list(store) => pager.view(store.path(), cache, reports.all_circles)
+    :counts(store) => pager.view(store.path(), cache, reports.all_counts)
     :stakes(store) => pager.view(store.path(), cache, reports.all_stakes)
+    :stats(store) => pager.view(store.path(), cache, reports.totals)
   }
 }
 

@@ -35,6 +35,25 @@ test "a stake that closes a loop says how many groups it fused" with scenarios {
   })
 }
 
+test "the reports show the groups, and the counts between them" with scenarios {
+  with_store("DC CD BA AB AC BD BC DE EE", () => {
+    expect output_of("list s") == "A\tB\nC\tD\n"
+    expect output_of("counts s") == "A\tC\t3\nC\tE\t1\n"
+    expect output_of("group s D") == "C\nD\n" and output_of("group s E") == "E\n"
+    expect output_of("together s A B") == "yes\n" and output_of("together s A C") == "no\n"
+    expect output_of("stats s") == "companies\t5\nstakes\t9\ngroups\t3\nlinks\t2\n"
+    expect run_command("group s Z") == failure(1, "no company is named Z")
+    expect run_command("together s A Z") == failure(1, "no company is named Z")
+  })
+}
+
+test "an empty store has empty reports" with scenarios {
+  with_store("", () => {
+    for report in ["list", "counts", "stakes"] { expect output_of("{report} s") == "" }
+    expect output_of("stats s") == "companies\t0\nstakes\t0\ngroups\t0\nlinks\t0\n"
+  })
+}
+
 test "only init makes a store, and never over another" with scenarios {
   with_store("AB", () => {
     expect run_command("init s") == failure(1, "that folder already has a store")

@@ -6,16 +6,21 @@ import ./names { Name }
 import ./order
 import ./storage/pager { Pager }
 
-pub type Refusal = already_held(Text, Text)
+pub type Refusal = already_held(Text, Text) | unknown(Text)
 
 pub fn Refusal.message(self) -> Text {
   match self {
     :already_held(owner, company) => "{owner} already holds a stake in {company}"
+    :unknown(name) => "no company is named {name}"
   }
 }
 
 // What a change did to the groups, with the number that it fused.
 pub type Regrouping = unchanged | fused(Size)
+
+pub fn known_company(edit pager: Pager, name: Name) -> CompanyId {
+  names.find_company(edit pager, name) else fail Refusal.unknown(name)
+}
 
 type Role = owner | owned
 

@@ -1,7 +1,10 @@
 // Answers to questions about a register. Fields are separated by tabs. Everything is sorted by
 // name, so an answer depends only on the companies and stakes, and not on how they came about.
-import ./layout { stakes }
-import ./names { all_companies, name_of }
+import ./groups { group_of }
+import ./layout { GroupId, companies, group_table, links, stakes }
+import ./names { Name, all_companies, name_of }
+import ./order
+import ./register { known_company }
 import ./storage/pager { Pager }
 
 fn sorted_lines(take lines: List<Text>) -> Text {
@@ -22,4 +25,60 @@ pub fn all_stakes(edit pager: Pager) -> Text {
   }
 
   sorted_lines(lines)
+}
+
+fn member_names(edit pager: Pager, group: GroupId) -> List<Text> {
+  groups.members_of(edit pager, group).map(member => name_of(edit pager, member))
+}
+
+// A line for each company in this one's group, including itself.
+pub fn group_members(edit pager: Pager, name: Name) -> Text {
+  group = group_named_by(edit pager, name)
+  sorted_lines(member_names(edit pager, group))
+}
+
+fn group_named_by(edit pager: Pager, member: Name) -> GroupId {
+  company = known_company(edit pager, member)
+  group_of(edit pager, company)
+}
+
+pub fn are_together(edit pager: Pager, first: Name, second: Name) -> Text {
+  if group_named_by(edit pager, first) == group_named_by(edit pager, second) {
+    "yes\n"
+  } else {
+    "no\n"
+  }
+}
+
+// A line for each group of two or more, with its members.
+pub fn all_circles(edit pager: Pager) -> Text {
+  circles = order.all_groups(edit pager).filter(group => groups.size_of(edit pager, group) > 1)
+  sorted_lines(circles.map(group => member_names(edit pager, group).sorted().join("\t")))
+}
+
+// A line for each group that holds stakes in another, with both groups and the number of stakes.
+// A group goes by the name of its first member.
+pub fn all_counts(edit pager: Pager) -> Text {
+  titles = Map.of(order.all_groups(edit pager), group => {
+    (group, member_names(edit pager, group).min() else panic("a group has members"))
+  })
+
+  var lines = List<Text>()
+  for source, title in titles {
+    for (target, count) in groups.counts_from(edit pager, source) {
+      lines.push("{title}\t{titles[target]}\t{count}")
+    }
+  }
+
+  sorted_lines(lines)
+}
+
+pub fn totals(edit pager: Pager) -> Text {
+  tables = [
+    ("companies", companies),
+    ("stakes", stakes.table),
+    ("groups", group_table),
+    ("links", links.table),
+  ]
+  tables.map(((title, table)) => "{title}\t{table.count(edit pager)}\n").join("")
 }
