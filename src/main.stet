@@ -19,6 +19,7 @@ data Options {
 type Command =
   | init(store: cli.File)  // make an empty store
   | buy(store: cli.File, owner: Name, company: Name)  // record a stake
+  | sell(store: cli.File, owner: Name, company: Name)  // remove a stake
   | group(store: cli.File, company: Name)  // list the companies in this one's group
   | together(store: cli.File, first: Name, second: Name)  // say whether they share a group
   | list(store: cli.File)  // list every group of two or more
@@ -40,6 +41,7 @@ fn describe(regrouping: Regrouping) -> Text {
   match regrouping {
     :unchanged => "no regrouping\n"
     :fused(count) => "fused {count} groups into one\n"
+    :divided(count) => "divided one group into {count}\n"
   }
 }
 
@@ -50,11 +52,10 @@ fn run(command: Command, cache: CacheSize) -> Text {
       pager.create(store.path())
       ""
     }
-    :buy(store, owner, company) => {
-      describe(
-        pager.change(store.path(), cache, (edit pages) => register.buy(edit pages, owner, company))
-      )
-    }
+    :buy(store, a, b) =>
+      describe(pager.change(store.path(), cache, (edit pages) => register.buy(edit pages, a, b)))
+    :sell(store, a, b) =>
+      describe(pager.change(store.path(), cache, (edit pages) => register.sell(edit pages, a, b)))
     :group(store, company) =>
       pager.view(store.path(), cache, (edit pages) => reports.group_members(edit pages, company))
     :together(store, a, b) =>

@@ -35,6 +35,18 @@ test "a stake that closes a loop says how many groups it fused" with scenarios {
   })
 }
 
+test "a sale divides a group only if it breaks the circle" with scenarios {
+  with_store("AB BA BC CD DA AC AA DE", () => {
+    for pair in ["D E", "A A", "A C"] { expect output_of("sell s {pair}") == "no regrouping\n" }
+    expect output_of("list s") == "A\tB\tC\tD\n"
+    expect output_of("sell s C D") == "divided one group into 3\n"
+    expect output_of("list s") == "A\tB\n" and output_of("counts s") == "A\tC\t1\nD\tA\t1\n"
+    expect output_of("group s E") == "E\n"
+    expect run_command("sell s C D") == failure(1, "C holds no stake in D")
+    expect run_command("sell s C Z") == failure(1, "no company is named Z")
+  })
+}
+
 test "the reports show the groups, and the counts between them" with scenarios {
   with_store("DC CD BA AB AC BD BC DE EE", () => {
     expect output_of("list s") == "A\tB\nC\tD\n"

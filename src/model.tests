@@ -7,6 +7,8 @@ pub fn Model.buy(edit self, owner: Str, company: Str) {
   @stakes.add((owner, company))
 }
 
+pub fn Model.sell(edit self, owner: Str, company: Str) { @stakes.swap_remove((owner, company)) }
+
 fn Model.reached_from(self, start: Str) -> Set<Text> {
   var reached = Set<Text>()
   reached.add(start)

@@ -29,19 +29,42 @@ fn expect_same_as(edit pages: Pager, model: Model) {
   expect counts.sorted() == model.counts()
 }
 
-// Buys a stake in both the register and the model, and compares them.
+// Each company's group, and each group's position.
+fn grouping(edit pages: Pager) -> List<(layout.GroupId, Int)> {
+  names.all_companies(edit pages).map(company => {
+    group = group_of(edit pages, company)
+    (group, order.position(edit pages, group))
+  })
+}
+
+fn expect_sale(edit pages: Pager, edit model: Model, owner: Name, company: Name) {
+  (groups_before, grouping_before) = (model.groups(), grouping(edit pages))
+  model.sell(owner, company)
+  gained = model.groups().size - groups_before.size
+  expect sell(edit pages, owner, company)
+    == if gained == 0 { :unchanged } else { :divided(gained + 1) }
+  if gained == 0 { expect grouping(edit pages) == grouping_before }
+}
+
+fn expect_purchase(edit pages: Pager, edit model: Model, owner: Name, company: Name) {
+  model.companies.extend([owner, company])
+  count_before = model.groups().size
+  model.buy(owner, company)
+  lost = count_before - model.groups().size
+  expect buy(edit pages, owner, company) == if lost == 0 { :unchanged } else { :fused(lost + 1) }
+}
+
+// Sells the stake if it's held, and otherwise buys it, in both the register and the model.
 fn trade(edit pages: Pager, edit model: Model, from: Int, to: Int) {
   (owner, company) = ("c{from}", "c{to}")
   if model.stakes.has((owner, company)) {
     expect buy(edit pages, owner, company) fails :already_held(_, _)
-    return
+    expect_sale(edit pages, edit model, owner, company)
+  } else {
+    expect sell(edit pages, owner, company) fails Refusal(_)
+    expect_purchase(edit pages, edit model, owner, company)
   }
 
-  var before = copy model
-  before.companies.extend([owner, company])
-  model.buy(owner, company)
-  lost = before.groups().size - model.groups().size
-  expect buy(edit pages, owner, company) == if lost == 0 { :unchanged } else { :fused(lost + 1) }
   expect_same_as(edit pages, model)
 }
 
@@ -59,13 +82,20 @@ test "a larger register agrees with the model" (seed: u64) {
   set_time_limit(120s)
   in_new_register((edit pages) => {
     var model = Model {}, rng = random.new(seed)
-    for _ in 0..40 {
+    for _ in 0..60 {
       (a, b) = (rng.below(16), rng.below(16))
-      if rng.below(8) == 0 {
+      if rng.below(5) == 0 {
         trade(edit pages, edit model, max(a, b), min(a, b))
       } else {
         trade(edit pages, edit model, min(a, b), max(a, b))
       }
+    }
+
+    var held = model.stakes.keys()
+    rng.shuffle(edit held)
+    for (owner, company) in held {
+      expect_sale(edit pages, edit model, owner, company)
+      expect_same_as(edit pages, model)
     }
   })
 }
