@@ -2,6 +2,7 @@
 import cli
 import io
 import system
+import ./batch { BadLine, Summary }
 import ./names { Name }
 import ./register { Refusal, Regrouping }
 import ./reports
@@ -20,6 +21,7 @@ type Command =
   | init(store: cli.File)  // make an empty store
   | buy(store: cli.File, owner: Name, company: Name)  // record a stake
   | sell(store: cli.File, owner: Name, company: Name)  // remove a stake
+  | apply(store: cli.File, file: cli.File?)  // make a list of trades in one commit
   | group(store: cli.File, company: Name)  // list the companies in this one's group
   | together(store: cli.File, first: Name, second: Name)  // say whether they share a group
   | list(store: cli.File)  // list every group of two or more
@@ -45,6 +47,12 @@ fn describe(regrouping: Regrouping) -> Text {
   }
 }
 
+fn summarize(summary: Summary) -> Text {
+  Summary { bought, sold, fusions, divisions } = summary
+  "{bought.with_commas()} bought, {sold.with_commas()} sold, {fusions.with_noun("fusion", "fusions")}, "
+    + "{divisions.with_noun("division", "divisions")}\n"
+}
+
 // Returns what to print. The store is unlocked by then, so a slow reader holds up nobody.
 fn run(command: Command, cache: CacheSize) -> Text {
   match command {
@@ -56,6 +64,11 @@ fn run(command: Command, cache: CacheSize) -> Text {
       describe(pager.change(store.path(), cache, (edit pages) => register.buy(edit pages, a, b)))
     :sell(store, a, b) =>
       describe(pager.change(store.path(), cache, (edit pages) => register.sell(edit pages, a, b)))
+    :apply(store, file) => {
+      // Read it before locking the store, since it may come from another command on that store.
+      input = io.reader_or_stdin(file?.path()).read_all()
+      summarize(pager.change(store.path(), cache, (edit pages) => batch.apply(edit pages, input)))
+    }
     :group(store, company) =>
       pager.view(store.path(), cache, (edit pages) => reports.group_members(edit pages, company))
     :together(store, a, b) =>
@@ -76,6 +89,7 @@ fn main() -> u8 {
   output = run(options.command, options.cache_pages) catch e {
     return match e {
       Refusal(refusal) => stop(:refused, refusal.message())
+      BadLine(line) => stop(:refused, "line {line.number}: {line.problem}")
       FolderProblem(:store_exists) => stop(:refused, "that folder already has a store")
       FolderProblem(:no_store) => stop(:unavailable, "there's no store there, and init makes one")
       Full(_) => stop(:unavailable, "the store has run out of 32-bit record numbers")

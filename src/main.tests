@@ -1,5 +1,6 @@
 // These tests run the real main on a simulated machine.
-import server/scenarios { CommandResult, run_command, start_command }
+import server/scenarios { CommandResult, run_command, start_command, write_file }
+import ./model { Model }
 
 fn output_of(arguments: Str, input: Str = "") -> Text {
   outcome = run_command(arguments, input: input)
@@ -63,6 +64,76 @@ test "an empty store has empty reports" with scenarios {
   with_store("", () => {
     for report in ["list", "counts", "stakes"] { expect output_of("{report} s") == "" }
     expect output_of("stats s") == "companies\t0\nstakes\t0\ngroups\t0\nlinks\t0\n"
+  })
+}
+
+test "apply makes its trades in order, from a file or from standard input" with scenarios {
+  with_store("", () => {
+    write_file("trades", "\u{feff}buy\tAcme Ltd\tBolt\r\n\nbuy\tBolt\tAcme Ltd")
+    expect output_of("apply s trades") == "2 bought, 0 sold, 1 fusion, 0 divisions\n"
+    expect output_of("list s") == "Acme Ltd\tBolt\n"
+    expect output_of("apply s", "buy\tBolt\tC\nsell\tBolt\tC\nsell\tBolt\tAcme Ltd\n")
+      == "1 bought, 2 sold, 0 fusions, 1 division\n"
+    expect output_of("apply s") == "0 bought, 0 sold, 0 fusions, 0 divisions\n"
+    expect run_command("apply s absent") == failure(2, "\"absent\": no such file or folder")
+    expect output_of("stakes s") == "Acme Ltd\tBolt\n"
+  })
+}
+
+fn expect_line_refused(line: [u8], problem: Str) {
+  // With a cache of one page, the good lines have reached the disk when the bad one is read.
+  input = concat(["buy\tB\tA\nbuy\tB\tC\n", line, "\n"])
+  expect run_command("--cache-pages 1 apply s", input: input) == failure(1, "line 3: {problem}")
+  expect output_of("stats s") == "companies\t2\nstakes\t1\ngroups\t2\nlinks\t1\n"
+  expect output_of("counts s") == "A\tB\t1\n"
+}
+
+test "one bad line cancels all the trades" with scenarios {
+  with_store("AB", () => {
+    expect_line_refused("buy\tB\tC", "B already holds a stake in C")
+    expect_line_refused("sell\tC\tB", "C holds no stake in B")
+    expect_line_refused([0xff], "it isn't UTF-8")
+    expect_line_refused(
+      "buy\tA\t",
+      "a name must not be empty, have control characters, or begin or end with a space",
+    )
+    for line in ["buy A C", "own\tA\tC", "buy\tA\tC\tD"] {
+      expect_line_refused(
+        line,
+        "expected buy or sell, an owner and a company, with tabs between them",
+      )
+    }
+  })
+}
+
+fn as_lines(lines: [Text]) -> Text { lines.map(line => "{line}\n").join("") }
+
+type Company = a | b | c | d | e
+type Batches = List<List<(Company, Company)>> where it.size <= 4
+
+test "the output agrees with the model from one commit to the next" (batches: Batches)
+    with scenarios {
+  with_store("", () => {
+    var model = Model {}
+    for trades in batches {
+      var input = ""
+      for (owner, company) in trades {
+        is_held = model.stakes.has((owner.name, company.name))
+        if is_held {
+          model.sell(owner.name, company.name)
+        } else {
+          model.buy(owner.name, company.name)
+        }
+
+        input.add("{if is_held { "sell" } else { "buy" }}\t{owner.name}\t{company.name}\n")
+      }
+
+      _ = output_of("apply s", input)
+      circles = model.groups().filter(group => group.size > 1)
+      expect output_of("list s") == as_lines(circles.map(group => group.join("\t")))
+      expect output_of("counts s") == as_lines(model.counts().map(((a, b, n)) => "{a}\t{b}\t{n}"))
+      expect output_of("stakes s") == as_lines(model.stakes.map(((a, b)) => "{a}\t{b}").sorted())
+    }
   })
 }
 

@@ -1,0 +1,55 @@
+// A list of trades to make in one commit. Each line has `buy` or `sell`, an owner and a company,
+// with tabs between them.
+import ./names { Name, is_name }
+import ./register { Refusal }
+import ./storage/pager { Pager }
+
+pub data BadLine { number: Int, problem: Text }
+pub data Summary { bought: Int = 0, sold: Int = 0, fusions: Int = 0, divisions: Int = 0 }
+
+type Verb = buy | sell
+data Trade { verb: Verb, owner: Name, company: Name }
+
+table Mistake | message: Str {
+  not_utf8    | "it isn't UTF-8"
+  bad_shape   | "expected buy or sell, an owner and a company, with tabs between them"
+  bad_name    | "a name must not be empty, have control characters, or begin or end with a space"
+}
+
+const byte_order_mark = "\u{feff}"
+
+fn parse(line: [u8]) -> Trade {
+  text = line.utf8() else fail Mistake.not_utf8
+  [word, owner, company] = text.split('\t').list() else fail Mistake.bad_shape
+  verb = Verb.from_name(word) else fail Mistake.bad_shape
+  if not is_name(owner) or not is_name(company) { fail Mistake.bad_name }
+  Trade { verb, owner, company }
+}
+
+fn Summary.make_trade(edit self, edit pager: Pager, trade: Trade) {
+  regrouping = match trade.verb {
+    :buy => register.buy(edit pager, trade.owner, trade.company)
+    :sell => register.sell(edit pager, trade.owner, trade.company)
+  }
+
+  if trade.verb is :buy { @bought += 1 } else { @sold += 1 }
+  match regrouping {
+    :unchanged => {}
+    :fused(_) => @fusions += 1
+    :divided(_) => @divisions += 1
+  }
+}
+
+// Makes the trades in order. It fails at the first bad line, which abandons the whole change.
+pub fn apply(edit pager: Pager, input: [u8]) -> Summary {
+  var summary = Summary {}
+  for at, line in (input.strip_prefix(byte_order_mark) else input).lines() {
+    if line.is_empty() { continue }
+    trade = parse(line) catch mistake { fail BadLine { number: at + 1, problem: mistake.message } }
+    summary.make_trade(edit pager, trade) catch Refusal(refusal) {
+      fail BadLine { number: at + 1, problem: refusal.message() }
+    }
+  }
+
+  summary
+}
