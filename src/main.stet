@@ -2,6 +2,7 @@
 import cli
 import io
 import system
+import ./audit
 import ./batch { BadLine, Summary }
 import ./names { Name }
 import ./register { Refusal, Regrouping }
@@ -28,6 +29,7 @@ type Command =
   | counts(store: cli.File)  // list the number of stakes between groups
   | stakes(store: cli.File)  // list every stake
   | stats(store: cli.File)  // count the companies, stakes, groups and links
+  | check(store: cli.File)  // read everything, and test it against the rules
 
 Options is cli.Cli { command as "COMMAND" }
 
@@ -77,6 +79,10 @@ fn run(command: Command, cache: CacheSize) -> Text {
     :counts(store) => pager.view(store.path(), cache, reports.all_counts)
     :stakes(store) => pager.view(store.path(), cache, reports.all_stakes)
     :stats(store) => pager.view(store.path(), cache, reports.totals)
+    :check(store) => {
+      pager.view(store.path(), cache, audit.check)
+      "ok\n"
+    }
   }
 }
 

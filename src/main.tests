@@ -129,6 +129,7 @@ test "the output agrees with the model from one commit to the next" (batches: Ba
       }
 
       _ = output_of("apply s", input)
+      expect output_of("check s") == "ok\n"
       circles = model.groups().filter(group => group.size > 1)
       expect output_of("list s") == as_lines(circles.map(group => group.join("\t")))
       expect output_of("counts s") == as_lines(model.counts().map(((a, b, n)) => "{a}\t{b}\t{n}"))

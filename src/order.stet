@@ -7,7 +7,7 @@
 import ./layout { GroupId, group_order, group_position_high, group_position_low, last_group }
 import ./storage/pager { Pager }
 
-const head = 1
+pub const head = 1
 const position_limit = 1 << 62
 
 // The gap beside a group that's added at either end, which is where new companies go.

@@ -1,5 +1,6 @@
 import random
 import system { FakeDisk }
+import ./audit
 import ./model { Model }
 import ./storage/pager
 
@@ -27,6 +28,7 @@ fn expect_same_as(edit pages: Pager, model: Model) {
   }
 
   expect counts.sorted() == model.counts()
+  expect audit.check(edit pages) succeeds
 }
 
 // Each company's group, and each group's position.

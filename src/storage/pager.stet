@@ -82,6 +82,11 @@ fn Pager.commit(edit self, take log: Journal) {
   log.commit(@prepared)
 }
 
+// Tests every saved page against its checksum, including those that no record leads to.
+pub fn Pager.check_every_page(self) {
+  for _, place in @saved { _ = @file.read(place) }
+}
+
 // Returns a word of an area. A word that has never been set is 0.
 pub inline fn Pager.word(edit self, area: Area, at: Size) -> u32 {
   number = @frame_for(area, at / words_per_page)
