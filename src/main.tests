@@ -1,5 +1,8 @@
 // These tests run the real main on a simulated machine.
-import server/scenarios { CommandResult, run_command, start_command, write_file }
+import server/scenarios {
+  CommandResult, check_all_or_nothing, check_concurrent, main_host, power_loss, read_file_bytes,
+  run_command, start_command, write_file,
+}
 import ./model { Model }
 
 fn output_of(arguments: Str, input: Str = "") -> Text {
@@ -161,5 +164,110 @@ test "output that nobody reads has its own exit code" with scenarios {
     process = start_command("stakes s")
     process.close_output()
     expect process.wait_for_exit(1m) == 5
+  })
+}
+
+// ## Crashes, failing disks and other runs
+
+const state_reports: List<Text> = ["check s", "stakes s", "list s", "counts s"]
+
+table Change | arguments: Str            | input: Str {
+  fusion     | "buy s D A"               | ""
+  division   | "sell s C A"              | ""
+  spilled    | "--cache-pages 8 apply s" | "sell\tC\tA\nbuy\tD\tB\nbuy\tE\tA\n"
+}
+
+test "whatever fails, a change is saved whole or not at all" with scenarios {
+  set_time_limit(120s)
+  change = each(Change.all)
+  with_store("AB BC CA CD", () => {
+    check_all_or_nothing(change.arguments, input: change.input, reads: state_reports)
+  })
+}
+
+test "whatever fails, init leaves an empty store or none" with scenarios {
+  scenarios.run(main, autostart: false, () => check_all_or_nothing("init s", reads: ["stats s"]))
+}
+
+test "a regrouping that's larger than the cache is never half shown" with scenarios {
+  set_time_limit(120s)
+  with_store("", () => {
+    ring = List.filled_by(150, at => "buy\tc{at}\tc{(at + 1) % 150}")
+    _ = output_of("apply s", as_lines(ring))
+    outcome = simulate(() => run_command("--cache-pages 12 sell s c0 c1"))
+    power_loss()
+
+    expect output_of("check s") == "ok\n"
+    totals = output_of("stats s")
+    if totals != "companies\t150\nstakes\t149\ngroups\t150\nlinks\t149\n" {
+      expect outcome.exit_code != 0
+      expect totals == "companies\t150\nstakes\t150\ngroups\t1\nlinks\t0\n"
+    }
+  })
+}
+
+test "a failed sync is exit code 2 before the commit is written, and 4 after" with scenarios {
+  (good_syncs, exit_code, circles) = each((0, 2, ""), (1, 4, "A\tB\n"))
+  with_store("AB", () => {
+    main_host().edit_disk((edit disk) => disk.syncs_before_failure = good_syncs)
+    expect run_command("buy s B A").exit_code == exit_code
+    main_host().edit_disk((edit disk) => disk.syncs_before_failure = none)
+    expect output_of("list s") == circles
+
+    // A later change mustn't rest on anything that the failed sync lost.
+    _ = output_of("buy s B C")
+    power_loss()
+    expect output_of("list s") == circles and output_of("check s") == "ok\n"
+    expect output_of("group s C") == "C\n"
+  })
+}
+
+table Concurrent | arguments: Str {
+  fusion         | "buy s D A"
+  division       | "sell s C A"
+  report         | "counts s"
+}
+
+test "two commands at once act as if one ran after the other" with scenarios {
+  set_time_limit(120s)
+  (first, second) = (each(Concurrent.all), each(Concurrent.all))
+  with_store("AB BC CA CD", () => {
+    check_concurrent(first.arguments, second.arguments, reads: state_reports)
+  })
+}
+
+// ## Damage
+
+test "a changed byte is reported, or has no effect on the answers" (
+  is_in_journal: Bool,
+  position: u32,
+  flipped: u8,
+) with scenarios {
+  with_store("AB BA BC", () => {
+    path = if is_in_journal { "s/journal" } else { "s/pages" }
+    var bytes = read_file_bytes(path) else panic("the store has this file")
+    bytes[Int(position) % bytes.size] ^= flipped
+    write_file(path, bytes)
+
+    is_sound = run_command("check s").exit_code != 3
+    for (report, expected) in [("check", "ok\n"), ("list", "A\tB\n"), ("counts", "A\tC\t1\n")] {
+      outcome = run_command("{report} s")
+      is_reported = outcome.exit_code == 3 and outcome.stdout == "" and not is_sound
+      expect is_reported or outcome == CommandResult { stdout: expected }
+    }
+  })
+}
+
+test "a damaged store says what's wrong, and isn't written to" with scenarios {
+  with_store("AB", () => {
+    var pages = read_file_bytes("s/pages") else panic("the store has this file")
+    pages[0] ^= 1
+    write_file("s/pages", pages)
+    for arguments in ["check s", "buy s B A"] {
+      expect run_command(arguments)
+        == failure(3, "the store is damaged: the page in slot 0 doesn't match its checksum")
+    }
+
+    expect read_file_bytes("s/pages") == pages
   })
 }
