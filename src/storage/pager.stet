@@ -40,7 +40,13 @@ pub fn create(folder: Path) {
 }
 
 fn lock_store(folder: Path, is_shared: Bool) -> io.Lock {
-  if not journal.exists(folder) { fail FolderProblem.no_store }
+  // A store has its journal before it has any pages, so ask about those first.
+  has_pages = page_file.has_pages(folder)
+  if not journal.exists(folder) {
+    if has_pages { fail Damage { problem: "the journal is missing" } }
+    fail FolderProblem.no_store
+  }
+
   io.lock("{folder}/", shared: is_shared)
 }
 

@@ -77,5 +77,6 @@ test "a store is never made over another, even if that has lost its journal" {
   change("store", 1, (edit pager) => pager.set_word(0, 0, 5))
   expect create("store") fails :store_exists
   io.remove("store/journal")
+  expect view("store", 1, (edit pager) => pager.word(0, 0)) fails Damage { .. }
   expect create("store") fails :store_exists
 }
