@@ -18,3 +18,22 @@
    half of a regrouping.
 5. A change that I was told is saved stays saved, and one that was refused changes nothing.
 6. A damaged file is reported, and never gives me a wrong answer.
+
+## Other rules
+
+- A company may hold a stake in itself. That changes no group and no count.
+- A company that's in no circle is a group of one. It stays in the store after its last stake is
+  sold.
+- Names are compared and sorted byte by byte, so `Acme` and `ACME` are different companies. A name
+  is UTF-8, isn't empty, has no control characters, and doesn't begin or end with a space. On the
+  command line, one that begins with a dash goes after `--`.
+- Selling a stake that isn't held is refused, and so is asking about an unknown company.
+- `apply` skips empty lines, and accepts CR LF, a byte-order mark and a last line with no line end.
+- A change waits for every other command on its store, for as long as that takes. Reports run side
+  by side, and never write.
+- If a command is killed during its commit, or exits with 4, a report may show a change that a power
+  cut could still take back whole. The next `buy`, `sell` or `apply` makes it durable.
+- Damage is reported and not repaired. The exception to rule 6 is a journal that something else has
+  cut short, which looks like a crash. It shows an earlier commit, if that one's pages are intact.
+- Records are numbered with 32 bits, so a store holds about four billion of each kind, and 16 GB of
+  names. `check` handles up to 2^30 companies, and as many stakes inside groups.

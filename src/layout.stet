@@ -1,4 +1,5 @@
-// Where each field of each record is. These numbers are part of the saved format.
+// Where each field of each record is. These numbers are part of the saved format, as are the hash
+// functions of the indexes, so a change to either needs a new signature for the journal.
 import ./edges { Direction, Edges }
 import ./storage/index { Index }
 import ./storage/journal_format { Area }
