@@ -89,7 +89,6 @@ fn are_all_joined(stakes: [Stake], ranks: [Size], leaders: [Size], is_forward: B
   }
 
   for at in search_order(stakes, ranks, leaders, is_forward) {
-    invariant is_marked.size == ranks.size
     invariant every company in 0..ranks.size {
       if is_marked[company] {
         is_joined(stakes, leaders[ranks[company]], company, is_forward)

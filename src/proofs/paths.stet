@@ -62,7 +62,6 @@ proof fn ranks_rise_along(stakes: [Stake], ranks: [Size], route: [Int], from: In
 
   if route.size > 1 {
     ranks_rise_along(stakes, ranks, route[..route.size - 1], from, route[route.size - 2])
-    prove holds(stakes, route[route.size - 2], to)
   }
 }
 
@@ -89,6 +88,6 @@ proof fn shares_group_exactly(stakes: [Stake], ranks: [Size], leaders: [Size], a
     reach_is_transitive(stakes, b, leaders[ranks[a]], a)
   } else if reaches(stakes, a, b) and reaches(stakes, b, a) {
     ranks_rise(stakes, ranks, a, b)
-    ranks_rise(stakes, ranks, b, a)
+    ranks_rise(stakes, ranks, b, a)  // So neither rank is above the other.
   }
 }
