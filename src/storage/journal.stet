@@ -63,6 +63,7 @@ fn Journal.append(edit self, bytes: [u8]) {
 
 // Switches these pages to their new places, all at once. The places have to be durable already.
 pub fn Journal.commit(take self, places: PageMap) {
+  claim before io.File.sync(_) { Journal.append returned _ }
   claim if succeeds { io.File.sync returned _ }
 
   var journal = take self

@@ -78,9 +78,10 @@ pub fn change<T: Owned, E>(
 
 fn Pager.commit(edit self, take log: Journal) {
   // The journal names new pages only after they've been synced, and no page is written after that.
-  claim before Journal.commit(_, _) { io.File.sync returned _ }
+  claim before Journal.commit(_, _) { PageFile.sync returned _ and io.File.sync returned _ }
   claim before PageFile.write(_, _, _) { not io.File.sync called }
   claim Journal.commit.calls.size <= 1
+  claim if succeeds { Journal.commit never failed }
 
   for number in 0..@frames.size { @write_back(number) }
   if @prepared.is_empty() { return }
