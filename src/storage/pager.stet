@@ -2,7 +2,6 @@
 //
 // A changed page goes to a spare slot when it leaves the cache, so a change may be far larger than
 // memory. None of it counts until one commit in the journal lists the new places.
-import hint
 import io
 import ./damage { Damage }
 import ./journal { Journal }
@@ -117,7 +116,6 @@ inline fn Pager.frame_for(edit self, area: Area, page_number: Size) -> u32 {
 }
 
 fn Pager.load(edit self, page: PageId) -> u32 {
-  hint.no_inline()
   place = @prepared.get(page) else @saved.get(page)
   bytes = if place is some(found) { @file.read(found) } else { List.filled(page_size, u8(0)) }
 
