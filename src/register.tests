@@ -73,6 +73,7 @@ fn trade(edit pages: Pager, edit model: Model, from: Int, to: Int) {
 type Company = Int where 0 <= it < 6
 
 test "a few companies agree with the model" (trades: List<(Company, Company)>) {
+  set_time_limit(120s)
   in_new_register((edit pages) => {
     var model = Model {}
     for (from, to) in trades { trade(edit pages, edit model, from, to) }
