@@ -1,7 +1,7 @@
 // These tests run the real main on a simulated machine.
 import server/scenarios {
   CommandResult, check_all_or_nothing, check_concurrent, main_host, power_loss, read_file_bytes,
-  run_command, start_command, write_file,
+  remove_file, run_command, start_command, write_file,
 }
 import ./model { Model }
 
@@ -269,5 +269,33 @@ test "a damaged store says what's wrong, and isn't written to" with scenarios {
     }
 
     expect read_file_bytes("s/pages") == pages
+  })
+}
+
+const store_commands: List<Text> = [
+  "buy s A C", "sell s A B", "apply s", "group s A", "together s A B", "list s", "counts s",
+  "stakes s", "stats s", "check s",
+]
+
+fn store_files() -> List<List<u8>?> {
+  ["journal", "pages"].map(name => read_file_bytes("s/{name}"))
+}
+
+// Every command reports the damage, and leaves the files as they are.
+fn expect_damage(problem: Str) {
+  files = store_files()
+  for arguments in store_commands {
+    expect run_command(arguments) == failure(3, "the store is damaged: {problem}")
+  }
+
+  expect run_command("init s") == failure(1, "that folder already has a store")
+  expect store_files() == files
+}
+
+test "a store that has lost a file is damaged" with scenarios {
+  (name, title) = each(("journal", "journal"), ("pages", "page file"))
+  with_store("AB BA", () => {
+    remove_file("s/{name}")
+    expect_damage("the {title} is missing")
   })
 }

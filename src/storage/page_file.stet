@@ -23,8 +23,12 @@ pub fn has_pages(folder: Path) -> Bool { io.stat(path_in(folder)) is some(stat) 
 
 pub fn create(folder: Path) { _ = io.open_to_write(path_in(folder)) }
 
+// The file is made before the journal, so no crash leaves a store without it.
+fn lost_file() -> Damage { Damage { problem: "the page file is missing" } }
+
 pub fn open_to_read(folder: Path, saved: PageMap) -> PageFile {
-  with_saved_slots(io.open(path_in(folder)), saved)
+  file = io.open(path_in(folder)) catch io.Error { reason: :missing, .. } { fail lost_file() }
+  with_saved_slots(file, saved)
 }
 
 pub fn open_to_write(folder: Path, saved: PageMap) -> PageFile {
@@ -33,7 +37,11 @@ pub fn open_to_write(folder: Path, saved: PageMap) -> PageFile {
     every _, place in saved { (place.slot + 1) * page_size <= size }
   }
 
-  pages = with_saved_slots(io.open_to_write(path_in(folder), create: false), saved)
+  file = io.open_to_write(path_in(folder), create: false) catch io.Error { reason: :missing, .. } {
+    fail lost_file()
+  }
+
+  pages = with_saved_slots(file, saved)
 
   // Besides freeing space, this drops any blocks that were added before a sync that failed, which
   // the disk might never save, even if they were written again.
