@@ -171,6 +171,9 @@ test "output that nobody reads has its own exit code" with scenarios {
 
 const state_reports: List<Text> = ["check s", "stakes s", "list s", "counts s"]
 
+// The copy of the seal isn't synced, so a fault may leave it behind the journal.
+const may_lag: List<Text> = ["s/seal"]
+
 table Change | arguments: Str            | input: Str {
   fusion     | "buy s D A"               | ""
   division   | "sell s C A"              | ""
@@ -181,12 +184,19 @@ test "whatever fails, a change is saved whole or not at all" with scenarios {
   set_time_limit(120s)
   change = each(Change.all)
   with_store("AB BC CA CD", () => {
-    check_all_or_nothing(change.arguments, input: change.input, reads: state_reports)
+    check_all_or_nothing(
+      change.arguments,
+      input: change.input,
+      reads: state_reports,
+      ignored_files: may_lag,
+    )
   })
 }
 
 test "whatever fails, init leaves an empty store or none" with scenarios {
-  scenarios.run(main, autostart: false, () => check_all_or_nothing("init s", reads: ["stats s"]))
+  scenarios.run(main, autostart: false, () => {
+    check_all_or_nothing("init s", reads: ["stats s"], ignored_files: may_lag)
+  })
 }
 
 test "a regrouping that's larger than the cache is never half shown" with scenarios {
@@ -278,7 +288,7 @@ const store_commands: List<Text> = [
 ]
 
 fn store_files() -> List<List<u8>?> {
-  ["journal", "pages"].map(name => read_file_bytes("s/{name}"))
+  ["journal", "pages", "seal"].map(name => read_file_bytes("s/{name}"))
 }
 
 // Every command reports the damage, and leaves the files as they are.
@@ -294,8 +304,39 @@ fn expect_damage(problem: Str) {
 
 test "a store that has lost a file is damaged" with scenarios {
   (name, title) = each(("journal", "journal"), ("pages", "page file"))
-  with_store("AB BA", () => {
+  with_store(each("", "AB BA"), () => {
     remove_file("s/{name}")
     expect_damage("the {title} is missing")
+  })
+}
+
+// A seal has 16 bytes, so each of these reaches into a commit, and the longest into the one before.
+test "a journal whose end is zeroed, overwritten or cut off is damaged" with scenarios {
+  (size, filler) = (each(17, 20, 200), each(some(u8(0)), some(u8(0xff)), none))
+  with_store("AB BA", () => {
+    var bytes = read_file_bytes("s/journal") else panic("the store has this file")
+    bytes.truncate(bytes.size - size)
+    if filler is some(byte) { bytes.grow_by(size, byte) }
+    write_file("s/journal", bytes)
+    expect_damage("the journal has lost commit 2")
+  })
+}
+
+test "a copy of the seal that's missing, torn or old is no damage, and the next change mends it"
+    with scenarios {
+  with_store("AB", () => {
+    older_seal = read_file_bytes("s/seal") else panic("the store has this file")
+    _ = output_of("buy s B A")
+    match each(none, some(0), some(9), some(older_seal.size)) {
+      some(size) => write_file("s/seal", older_seal[..size])
+      none => remove_file("s/seal")
+    }
+
+    expect output_of("together s A B") == "yes\n" and output_of("check s") == "ok\n"
+
+    older_journal = read_file_bytes("s/journal") else panic("the store has this file")
+    _ = output_of("buy s B C")
+    write_file("s/journal", older_journal)
+    expect_damage("the journal has lost commit 3")
   })
 }

@@ -1,25 +1,45 @@
 // The journal's file. The caller holds the folder's lock.
+//
+// A journal whose end has been cut off or overwritten can look just like one that a crash tore. So
+// each seal is also copied to a file of its own, and a journal that stops short of that is damaged.
+// The copy isn't synced. A crash may leave it old or unreadable, but never ahead of the journal.
 import io
-import ./journal_format { Commit, PageMap, Replay, encode_commit, encode_seal }
+import ./damage { Damage }
+import ./journal_format { Commit, PageMap, Replay, decode_seal, encode_commit, encode_seal }
 
 // The disk failed while a commit was being saved, so the next run may or may not find it.
 pub data Uncertain { cause: io.Error }
 
 // A journal that's ready for one more commit. All that it holds already is durable.
-pub type Journal { file: io.File, size: Size, next_number: u64 }
+pub type Journal { folder: Path, file: io.File, size: Size, next_number: u64 }
 
 // A journal is left to grow by this many places beyond twice what a new copy would list.
 const slack = 1024
 
 fn path_in(folder: Path) -> Path { "{folder}/journal" }
+fn seal_path_in(folder: Path) -> Path { "{folder}/seal" }
 
 pub fn exists(folder: Path) -> Bool { io.exists(path_in(folder)) }
+pub fn has_seal_copy(folder: Path) -> Bool { io.exists(seal_path_in(folder)) }
 
 pub fn create(folder: Path) {
   _ = start_afresh(folder, Commit { number: 0, places: Map() })
 }
 
-fn replay(folder: Path) -> Replay { journal_format.replay(io.read(path_in(folder))) }
+// Returns the number of a commit that's known to have been saved.
+fn read_seal_copy(folder: Path) -> u64? {
+  seal = io.read(seal_path_in(folder)) catch io.Error { reason: :missing, .. } { return none }
+  decode_seal(seal)
+}
+
+fn replay(folder: Path) -> Replay {
+  state = journal_format.replay(io.read(path_in(folder)))
+  if read_seal_copy(folder) is some(sealed) and sealed > state.last_number {
+    fail Damage { problem: "the journal has lost commit {sealed}" }
+  }
+
+  state
+}
 
 // Returns where each page is. It writes nothing, even after a crash.
 pub fn read_places(folder: Path) -> PageMap { replay(folder).places }
@@ -45,20 +65,27 @@ pub fn open_to_commit(folder: Path) -> (Journal, PageMap) {
 fn open_at_end(folder: Path, next_number: u64) -> Journal {
   file = io.open_to_write(path_in(folder), create: false)
   size = file.size()
-  Journal { file, size, next_number }
+  Journal { folder, file, size, next_number }
 }
 
 // Replaces the journal with one that has a single commit, which lists every page.
 fn start_afresh(folder: Path, commit: Commit) -> Journal {
   io.save(path_in(folder), concat([journal_format.signature, encode_commit(commit)]))
   var journal = open_at_end(folder, commit.number + 1)
-  journal.append(encode_seal(commit.number))
+  journal.seal(commit.number)
   journal
 }
 
 fn Journal.append(edit self, bytes: [u8]) {
   @file.write_at(@size, bytes)
   @size += bytes.size
+}
+
+// Marks a commit as saved. It has to be durable already.
+fn Journal.seal(edit self, number: u64) {
+  seal = encode_seal(number)
+  io.open_to_write(seal_path_in(@folder), durable: false).write_at(0, seal)
+  @append(seal)
 }
 
 // Switches these pages to their new places, all at once. The places have to be durable already.
@@ -76,5 +103,5 @@ pub fn Journal.commit(take self, places: PageMap) {
   }
 
   // The commit is saved either way. A missing seal only makes the next writer copy the journal.
-  journal.append(encode_seal(number)) catch _ {}
+  journal.seal(number) catch _ {}
 }

@@ -49,3 +49,17 @@ test "the journal doesn't grow without end" {
   expect io.read("journal").size < 6 * one_commit_size
   expect read_places(".") == pages_at(12, 600)
 }
+
+test "no power cut looks like damage, even if it garbles what it tears" {
+  create(".")
+  commit_places(pages_at(1, 100))
+  Disk.garbles_torn_writes = each(false, true)
+  Disk.power_loss_after = each(0..6)
+
+  var is_saved = true
+  commit_places(pages_at(2, 100)) catch _ { is_saved = false }
+  Disk.restart(each(0..12))
+
+  places = read_places(".")
+  expect places == pages_at(2, 100) or (places == pages_at(1, 100) and not is_saved)
+}

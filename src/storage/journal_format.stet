@@ -61,13 +61,17 @@ fn decode_commit(input: [u8]) -> (Commit, [u8])? {
   (try bytes.try_decode<Commit>(body), rest[body.size..])
 }
 
+// Returns the number in the seal at the start of `input`, if that's whole.
+pub fn decode_seal(input: [u8]) -> u64? {
+  number = try input.le64(seal_mark.size)
+  if input.starts_with(encode_seal(number)) { number } else { none }
+}
+
 fn has_seal_after(input: [u8], last_number: u64) -> Bool {
   var rest = input
   while rest.find_bytes(seal_mark) is some(at) {
-    seal = rest[at..]
-    number = seal.le64(seal_mark.size) else return false
-    if number > last_number and seal.starts_with(encode_seal(number)) { return true }
-    rest = seal[1..]
+    if decode_seal(rest[at..]) is some(number) and number > last_number { return true }
+    rest = rest[at + 1..]
   }
 
   false

@@ -33,16 +33,21 @@ pub fn create(folder: Path) {
   _lock = io.lock("{folder}/")
 
   // Pages without a journal are somebody's data too.
-  if journal.exists(folder) or page_file.has_pages(folder) { fail FolderProblem.store_exists }
+  if journal.exists(folder) or has_had_journal(folder) { fail FolderProblem.store_exists }
   page_file.create(folder)
   journal.create(folder)
 }
 
+// A store has its journal before it has any pages, or a copy of a seal.
+fn has_had_journal(folder: Path) -> Bool {
+  page_file.has_pages(folder) or journal.has_seal_copy(folder)
+}
+
 fn lock_store(folder: Path, is_shared: Bool) -> io.Lock {
-  // A store has its journal before it has any pages, so ask about those first.
-  has_pages = page_file.has_pages(folder)
+  // Ask this first, since another run may be making the store.
+  needs_journal = has_had_journal(folder)
   if not journal.exists(folder) {
-    if has_pages { fail Damage { problem: "the journal is missing" } }
+    if needs_journal { fail Damage { problem: "the journal is missing" } }
     fail FolderProblem.no_store
   }
 
