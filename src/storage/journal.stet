@@ -33,6 +33,11 @@ fn read_seal_copy(folder: Path) -> u64? {
 }
 
 fn replay(folder: Path) -> Replay {
+  // No commit that the copy of the seal vouches for is missing.
+  claim if succeeds {
+    any read_seal_copy(_) returned sealed { (sealed else 0) <= result.last_number }
+  }
+
   state = journal_format.replay(io.read(path_in(folder)))
   if read_seal_copy(folder) is some(sealed) and sealed > state.last_number {
     fail Damage { problem: "the journal has lost commit {sealed}" }
@@ -46,6 +51,17 @@ pub fn read_places(folder: Path) -> PageMap { replay(folder).places }
 
 // Recovers the journal if it needs that, and returns it with the place of each page.
 pub fn open_to_commit(folder: Path) -> (Journal, PageMap) {
+  // A new copy of the journal lists all that was recovered from the old one.
+  claim before start_afresh(_, commit) {
+    last replay returned found
+      and identical(commit.places, found.places)
+      and commit.number > found.last_number
+  }
+
+  claim if succeeds {
+    last replay returned found and identical(result.1, found.places)
+  }
+
   state = replay(folder)
   next_number = state.last_number + 1
 
@@ -70,6 +86,14 @@ fn open_at_end(folder: Path, next_number: u64) -> Journal {
 
 // Replaces the journal with one that has a single commit, which lists every page.
 fn start_afresh(folder: Path, commit: Commit) -> Journal {
+  claim before Journal.seal(_, sealed) { sealed == commit.number and io.save returned _ }
+  claim if succeeds { result.next_number == commit.number + 1 }
+  claim before io.save(_, contents, _) {
+    journal_format.begins_with(contents, [
+      journal_format.Entry { commit, start: journal_format.signature.size, end: contents.size },
+    ])
+  }
+
   io.save(path_in(folder), concat([journal_format.signature, encode_commit(commit)]))
   var journal = open_at_end(folder, commit.number + 1)
   journal.seal(commit.number)
@@ -92,6 +116,18 @@ fn Journal.seal(edit self, number: u64) {
 pub fn Journal.commit(take self, places: PageMap) {
   claim before io.File.sync(_) { Journal.append returned _ }
   claim if succeeds { io.File.sync returned _ }
+
+  // What's synced is a record of just these places, under the next number, at the journal's end.
+  claim before io.File.sync(synced) {
+    synced.name == @file.name and any io.File.write_at(file, at, record) returned _ {
+      file.name == @file.name
+        and at == @size
+        and journal_format.is_record_of(record, Commit { number: @next_number, places })
+    }
+  }
+
+  // A seal never gets ahead of the disk, or a crash could look like damage.
+  claim before Journal.seal(_, sealed) { sealed == @next_number and io.File.sync returned _ }
 
   var journal = take self
   number = journal.next_number
