@@ -11,8 +11,8 @@ pub data Full {}
 
 pub type PageFile {
   file: io.File,
-  is_saved: List<Bool>,  // by slot. All slots past its end are spare.
-  next_slot: Size = 0,   // the spare slots before this one are taken
+  is_saved: List<Bool>,              // by slot. All slots past its end are spare.
+  pub readonly next_slot: Size = 0,  // the spare slots before this one are taken
   pub readonly saved: ProofOnly<PageMap>,
 }
   claim every _, place in @saved { place.slot < @is_saved.size and @is_saved[place.slot] }
@@ -85,6 +85,19 @@ pub fn PageFile.read(self, place: Place) -> List<u8> {
 pub fn PageFile.write(edit self, bytes: [u8], earlier: Place?) -> Place {
   require bytes.size == page_size
   claim identical(@saved, old @saved)
+
+  // The place says where these bytes went, and has their checksum.
+  claim if succeeds {
+    result.checksum == crc.crc32c_of(0, bytes) and any io.File.write_at(_, at, written) returned _ {
+      at == result.slot * page_size and written == bytes
+    }
+  }
+
+  // Any slot but the earlier one hasn't been taken before.
+  claim @next_slot >= old @next_slot
+  claim if succeeds {
+    result.slot == earlier?.slot or old @next_slot <= result.slot < @next_slot
+  }
 
   // No byte of a saved page is ever overwritten.
   claim before io.File.write_at(_, at, written) {

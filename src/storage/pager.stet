@@ -2,6 +2,7 @@
 //
 // A changed page goes to a spare slot when it leaves the cache, so a change may be far larger than
 // memory. None of it counts until one commit in the journal lists the new places.
+import crc
 import io
 import ./damage { Damage }
 import ./journal { Journal }
@@ -25,6 +26,44 @@ pub type Pager {
   frames: List<Frame> = [],
   frame_numbers: List<List<u32?>> = List.filled(area_count, []),  // by area, and then by page
   clock_hand: Size = 0,
+
+  // Each page that this change has set a word in, with its checksum after the latest of those.
+  changed: ProofOnly<SpecMap<PageId, u32>> = proof_only(SpecMap()),
+}
+  // The frames and their index agree.
+  claim @frame_numbers.size == area_count
+    and every numbers in @frame_numbers { numbers.size <= 1 << 32 }
+  claim every number, frame in @frames { frame_of(@frame_numbers, frame.page) == number }
+  claim every page: PageId {
+    if frame_of(@frame_numbers, page) is some(number) { @frames.get(number)?.page == page }
+  }
+  // No change is dropped. It's waiting in the cache, or has been written to a spare slot.
+  claim every page, checksum in @changed {
+    if frame_of(@frame_numbers, page) is some(number) {
+      @frames.get(number) is some(frame)
+        and crc.crc32c_of(0, frame.bytes) == checksum
+        and (frame.is_changed or lists(@prepared, page, checksum))
+    } else {
+      lists(@prepared, page, checksum)
+    }
+  }
+  claim every frame in @frames {
+    if frame.is_changed { @changed.has(frame.page) }
+  }
+  // Only changed pages are prepared, and each has a slot of its own.
+  claim every page, place in @prepared { @changed.has(page) and place.slot < @file.next_slot }
+  claim every page, place in @prepared {
+    every other, other_place in @prepared { other == page or other_place.slot != place.slot }
+  }
+  claim every method except [set_word] { identical(@changed, old @changed) }
+
+spec fn frame_of(frame_numbers: [List<u32?>], page: PageId) -> Int? {
+  number = try (try (try frame_numbers.get(page.area)).get(page.number))
+  Int(number)
+}
+
+spec fn lists(places: PageMap, page: PageId, checksum: u32) -> Bool {
+  places.get(page) is some(place) and place.checksum == checksum
 }
 
 // Makes an empty store, and the folder if it's missing.
@@ -72,6 +111,11 @@ pub fn change<T: Owned, E>(
   cache_size: CacheSize,
   work: fn(edit Pager) -> T fails E | io.Error | Damage | Full,
 ) -> T {
+  claim if succeeds { Pager.commit returned _ }
+
+  // If it fails, it has added no commit, unless the journal itself failed.
+  claim if fails { Journal.commit never returned _ }
+
   _lock = lock_store(folder, is_shared: false)
   (log, saved) = journal.open_to_commit(folder)
   var pager = Pager { file: page_file.open_to_write(folder, saved), saved, cache_size }
@@ -87,7 +131,24 @@ fn Pager.commit(edit self, take log: Journal) {
   claim Journal.commit.calls.size <= 1
   claim if succeeds { Journal.commit never failed }
 
-  for number in 0..@frames.size { @write_back(number) }
+  // Success means that the journal has every changed page, as it was last set, and no other.
+  claim if succeeds {
+    every page, checksum in old @changed {
+      any Journal.commit(_, places) returned _ { lists(places, page, checksum) }
+    }
+  }
+
+  claim before Journal.commit(_, places) {
+    every page, _ in places { (old @changed).has(page) }
+  }
+
+  for number in 0..@frames.size {
+    invariant identical(@changed, old @changed) and @frames.size == old @frames.size
+    invariant every done in 0..number { not @frames[done].is_changed }
+
+    @write_back(number)
+  }
+
   if @prepared.is_empty() { return }
   @file.sync()
   log.commit(@prepared)
@@ -105,13 +166,30 @@ pub inline fn Pager.word(edit self, area: Area, at: Size) -> u32 {
 }
 
 pub inline fn Pager.set_word(edit self, area: Area, at: Size, value: u32) {
+  claim if succeeds {
+    any frame in @frames {
+      frame.page.area == area
+        and frame.page.number == at / words_per_page
+        and frame.bytes.le32(at % words_per_page * 4) == value
+        and @changed.has(frame.page)
+    }
+  }
+
   number = @frame_for(area, at / words_per_page)
   edit frame = @frames[number]
   frame.bytes.store_le32(at % words_per_page * 4, value)
   frame.is_changed = true
+  @changed = proof_only(@changed.with_entry(frame.page, crc.crc32c_of(0, frame.bytes)))
 }
 
 inline fn Pager.frame_for(edit self, area: Area, page_number: Size) -> u32 {
+  claim if succeeds {
+    @frames.get(result) is some(frame)
+      and frame.page.area == area
+      and frame.page.number == page_number
+      and frame_of(@frame_numbers, frame.page) == result
+  }
+
   if @frame_numbers[area].get(page_number) is some(some(number)) {
     @frames[number].was_used = true
     return number
@@ -121,6 +199,9 @@ inline fn Pager.frame_for(edit self, area: Area, page_number: Size) -> u32 {
 }
 
 fn Pager.load(edit self, page: PageId) -> u32 {
+  proved require frame_of(@frame_numbers, page) is none
+  claim if succeeds { frame_of(@frame_numbers, page) == result }
+
   place = @prepared.get(page) else @saved.get(page)
   bytes = if place is some(found) { @file.read(found) } else { List.filled(page_size, u8(0)) }
 
@@ -128,6 +209,8 @@ fn Pager.load(edit self, page: PageId) -> u32 {
   if number == @frames.size {
     @frames.push(Frame { page, bytes })
   } else {
+    leaving = @frames[number].page
+    @frame_numbers[leaving.area][leaving.number] = none
     @frames[number] = Frame { page, bytes }
   }
 
@@ -137,21 +220,33 @@ fn Pager.load(edit self, page: PageId) -> u32 {
   u32(number)
 }
 
-// Frees the next frame that hasn't been used since the clock hand last passed it.
+// Writes back the next frame that hasn't been used since the clock hand last passed it.
 fn Pager.evict(edit self) -> Size {
+  claim @frames.size == old @frames.size
+  claim if succeeds { result < @frames.size and not @frames[result].is_changed }
+
   loop {
     number = @clock_hand
     @clock_hand = (number + 1) % @frames.size
     if replace(edit @frames[number].was_used, false) { continue }
 
     @write_back(number)
-    page = @frames[number].page
-    @frame_numbers[page.area][page.number] = none
     return number
   }
 }
 
 fn Pager.write_back(edit self, number: Size) {
+  require number < @frames.size
+  claim if succeeds {
+    @frames
+      == (old @frames).with_item_at(number, Frame { ..(old @frames)[number], is_changed: false })
+  }
+
+  // A page's place changes only to one that was just written.
+  claim every page, place in @prepared {
+    (old @prepared).get(page) == place or PageFile.write returned place
+  }
+
   edit frame = @frames[number]
   if not frame.is_changed { return }
   place = @file.write(frame.bytes, @prepared.get(frame.page))
