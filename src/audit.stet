@@ -9,7 +9,8 @@ import ./order
 import ./storage/damage { Damage }
 import ./storage/pager { Pager }
 import ./storage/records { Chain, Id }
-import ./verdict { Counts, Stake }
+import ./verdict { Counts }
+import ./routes
 
 // Each group's place in the order, from 0.
 type Ranks = Map<GroupId, Size>
@@ -32,7 +33,7 @@ pub fn check(edit pager: Pager) {
   ranks = read_members(edit pager, companies, group_ranks)
 
   held = read_edges(edit pager, stakes, companies)
-    .map(edge => Stake { owner: edge.source - 1, company: edge.target - 1 })
+    .map(edge => routes.Stake { owner: edge.source - 1, company: edge.target - 1 })
   var counts = Counts()
   for link in read_edges(edit pager, links, group_ranks.keys()) {
     counts[(group_ranks[link.source], group_ranks[link.target])] =

@@ -5,38 +5,19 @@
 part proofs/paths
 
 import graph
-
-pub data Stake { owner: Size, company: Size }
+import ./routes
 
 // The number of stakes from one rank to another.
 pub type Counts = Map<(Size, Size), Int>
 
-pub spec data Route { companies: List<Int> }
-
-pub spec fn holds(stakes: [Stake], owner: Int, company: Int) -> Bool {
-  any stake in stakes { stake.owner == owner and stake.company == company }
-}
-
-pub spec fn is_route(stakes: [Stake], companies: [Int], from: Int, to: Int) -> Bool {
-  companies.size > 0
-    and companies[0] == from
-    and companies[companies.size - 1] == to
-    and every at in 1..companies.size { holds(stakes, companies[at - 1], companies[at]) }
-}
-
-pub spec fn reaches(stakes: [Stake], from: Int, to: Int) -> Bool {
-  opaque
-  any route: Route { is_route(stakes, route.companies, from, to) }
-}
-
-pub fn are_groups_right(stakes: [Stake], ranks: [Size]) -> Bool {
+pub fn are_groups_right(stakes: [routes.Stake], ranks: [Size]) -> Bool {
   require stakes.all(stake => stake.owner < ranks.size and stake.company < ranks.size)
 
   // Two companies share a group exactly when each can be reached from the other.
   claim if result {
     every a in 0..ranks.size {
       every b in 0..ranks.size {
-        (ranks[a] == ranks[b]) == (reaches(stakes, a, b) and reaches(stakes, b, a))
+        (ranks[a] == ranks[b]) == (routes.reaches(stakes, a, b) and routes.reaches(stakes, b, a))
       }
     }
   }
@@ -50,7 +31,7 @@ pub fn are_groups_right(stakes: [Stake], ranks: [Size]) -> Bool {
 
   prove every a in 0..ranks.size {
     every b in 0..ranks.size {
-      (ranks[a] == ranks[b]) == (reaches(stakes, a, b) and reaches(stakes, b, a))
+      (ranks[a] == ranks[b]) == (routes.reaches(stakes, a, b) and routes.reaches(stakes, b, a))
     }
   } by {
     shares_group_exactly(stakes, ranks, leaders, a, b)
@@ -66,16 +47,21 @@ fn choose_leaders(ranks: [Size]) -> List<Size> {
   leaders
 }
 
-fn Stake.ends(self, is_forward: Bool) -> (Size, Size) {
-  if is_forward { (@owner, @company) } else { (@company, @owner) }
-}
-
-spec fn is_joined(stakes: [Stake], leader: Int, company: Int, is_forward: Bool) -> Bool {
-  if is_forward { reaches(stakes, leader, company) } else { reaches(stakes, company, leader) }
+spec fn is_joined(stakes: [routes.Stake], leader: Int, company: Int, is_forward: Bool) -> Bool {
+  if is_forward {
+    routes.reaches(stakes, leader, company)
+  } else {
+    routes.reaches(stakes, company, leader)
+  }
 }
 
 // Whether each group's leader reaches all of its members, or going backward, they all reach it.
-fn are_all_joined(stakes: [Stake], ranks: [Size], leaders: [Size], is_forward: Bool) -> Bool {
+fn are_all_joined(
+  stakes: [routes.Stake],
+  ranks: [Size],
+  leaders: [Size],
+  is_forward: Bool,
+) -> Bool {
   require ranks.all(rank => rank < leaders.size)
   claim if result {
     every company in 0..ranks.size {
@@ -84,8 +70,8 @@ fn are_all_joined(stakes: [Stake], ranks: [Size], leaders: [Size], is_forward: B
   }
 
   var is_marked = List.filled_by(ranks.size, company => leaders[ranks[company]] == company)
-  prove every company in 0..ranks.size { reaches(stakes, company, company) } by {
-    reaches_itself(stakes, company)
+  prove every company in 0..ranks.size { routes.reaches(stakes, company, company) } by {
+    routes.reaches_itself(stakes, company)
   }
 
   for at in search_order(stakes, ranks, leaders, is_forward) {
@@ -107,7 +93,12 @@ fn are_all_joined(stakes: [Stake], ranks: [Size], leaders: [Size], is_forward: B
 
 // The indexes of the stakes inside groups, in the order that a search from the leaders meets them.
 // Nothing is proved about this. A bad order could only make good groups fail the check.
-fn search_order(stakes: [Stake], ranks: [Size], leaders: [Size], is_forward: Bool) -> List<Size> {
+fn search_order(
+  stakes: [routes.Stake],
+  ranks: [Size],
+  leaders: [Size],
+  is_forward: Bool,
+) -> List<Size> {
   var inside = List<Size>(), steps = List<(Int, Int)>()
   for at, stake in stakes {
     if ranks[stake.owner] != ranks[stake.company] { continue }
@@ -127,11 +118,11 @@ fn search_order(stakes: [Stake], ranks: [Size], leaders: [Size], is_forward: Boo
   inside
 }
 
-pub spec fn stakes_between(stakes: [Stake], ranks: [Size], source: Int, target: Int) -> Int {
+pub spec fn stakes_between(stakes: [routes.Stake], ranks: [Size], source: Int, target: Int) -> Int {
   stakes.count(stake => ranks.get(stake.owner) == source and ranks.get(stake.company) == target)
 }
 
-pub fn are_counts_right(stakes: [Stake], ranks: [Size], counts: Counts) -> Bool {
+pub fn are_counts_right(stakes: [routes.Stake], ranks: [Size], counts: Counts) -> Bool {
   // Every count between groups equals the stakes that it stands for.
   claim if result {
     every source: Size {

@@ -1,52 +1,22 @@
 part of verdict
 
-proof fn route_shows_reach(stakes: [Stake], route: Route, from: Int, to: Int) {
-  require is_route(stakes, route.companies, from, to)
-  claim reaches(stakes, from, to)
-}
+import ../routes
 
-proof fn reaches_itself(stakes: [Stake], company: Int) {
-  claim reaches(stakes, company, company)
-
-  route_shows_reach(stakes, Route { companies: [company] }, company, company)
-}
-
-proof fn routes_join(stakes: [Stake], first: [Int], second: [Int], a: Int, b: Int, c: Int) {
-  require is_route(stakes, first, a, b), is_route(stakes, second, b, c)
-  claim reaches(stakes, a, c)
-
-  route_shows_reach(stakes, Route { companies: first + second[1..] }, a, c)
-}
-
-proof fn reach_is_transitive(stakes: [Stake], a: Int, b: Int, c: Int) {
-  require reaches(stakes, a, b), reaches(stakes, b, c)
-  claim reaches(stakes, a, c)
-  prove every first: Route {
-    every second: Route {
-      if is_route(stakes, first.companies, a, b) and is_route(stakes, second.companies, b, c) {
-        reaches(stakes, a, c)
-      }
-    }
-  } by {
-    routes_join(stakes, first.companies, second.companies, a, b, c)
-  }
-}
-
-proof fn joins_through(stakes: [Stake], at: Int, leader: Int, is_forward: Bool) {
+proof fn joins_through(stakes: [routes.Stake], at: Int, leader: Int, is_forward: Bool) {
   require 0 <= at < stakes.size
   require is_joined(stakes, leader, stakes[at].ends(is_forward).0, is_forward)
   claim is_joined(stakes, leader, stakes[at].ends(is_forward).1, is_forward)
 
-  Stake { owner, company } = stakes[at]
-  route_shows_reach(stakes, Route { companies: [owner, company] }, owner, company)
+  routes.Stake { owner, company } = stakes[at]
+  routes.route_shows_reach(stakes, routes.Route { companies: [owner, company] }, owner, company)
   if is_forward {
-    reach_is_transitive(stakes, leader, owner, company)
+    routes.reach_is_transitive(stakes, leader, owner, company)
   } else {
-    reach_is_transitive(stakes, owner, company, leader)
+    routes.reach_is_transitive(stakes, owner, company, leader)
   }
 }
 
-spec fn never_leads_back(stakes: [Stake], ranks: [Size]) -> Bool {
+spec fn never_leads_back(stakes: [routes.Stake], ranks: [Size]) -> Bool {
   every stake in stakes {
     stake.owner < ranks.size
       and stake.company < ranks.size
@@ -54,9 +24,9 @@ spec fn never_leads_back(stakes: [Stake], ranks: [Size]) -> Bool {
   }
 }
 
-proof fn ranks_rise_along(stakes: [Stake], ranks: [Size], route: [Int], from: Int, to: Int) {
+proof fn ranks_rise_along(stakes: [routes.Stake], ranks: [Size], route: [Int], from: Int, to: Int) {
   require never_leads_back(stakes, ranks), 0 <= from < ranks.size
-  require is_route(stakes, route, from, to)
+  require routes.is_route(stakes, route, from, to)
   claim 0 <= to < ranks.size and ranks[from] <= ranks[to]
   decreases route.size
 
@@ -65,28 +35,34 @@ proof fn ranks_rise_along(stakes: [Stake], ranks: [Size], route: [Int], from: In
   }
 }
 
-proof fn ranks_rise(stakes: [Stake], ranks: [Size], from: Int, to: Int) {
+proof fn ranks_rise(stakes: [routes.Stake], ranks: [Size], from: Int, to: Int) {
   require never_leads_back(stakes, ranks), 0 <= from < ranks.size, 0 <= to < ranks.size
-  require reaches(stakes, from, to)
+  require routes.reaches(stakes, from, to)
   claim ranks[from] <= ranks[to]
-  prove every route: Route {
-    if is_route(stakes, route.companies, from, to) { ranks[from] <= ranks[to] }
+  prove every route: routes.Route {
+    if routes.is_route(stakes, route.companies, from, to) { ranks[from] <= ranks[to] }
   } by {
     ranks_rise_along(stakes, ranks, route.companies, from, to)
   }
 }
 
-proof fn shares_group_exactly(stakes: [Stake], ranks: [Size], leaders: [Size], a: Int, b: Int) {
+proof fn shares_group_exactly(
+  stakes: [routes.Stake],
+  ranks: [Size],
+  leaders: [Size],
+  a: Int,
+  b: Int,
+) {
   require never_leads_back(stakes, ranks), 0 <= a < ranks.size, 0 <= b < ranks.size
   require ranks[a] < leaders.size, ranks[b] < leaders.size
-  require reaches(stakes, leaders[ranks[a]], a), reaches(stakes, a, leaders[ranks[a]])
-  require reaches(stakes, leaders[ranks[b]], b), reaches(stakes, b, leaders[ranks[b]])
-  claim (ranks[a] == ranks[b]) == (reaches(stakes, a, b) and reaches(stakes, b, a))
+  require routes.reaches(stakes, leaders[ranks[a]], a), routes.reaches(stakes, a, leaders[ranks[a]])
+  require routes.reaches(stakes, leaders[ranks[b]], b), routes.reaches(stakes, b, leaders[ranks[b]])
+  claim (ranks[a] == ranks[b]) == (routes.reaches(stakes, a, b) and routes.reaches(stakes, b, a))
 
   if ranks[a] == ranks[b] {
-    reach_is_transitive(stakes, a, leaders[ranks[a]], b)
-    reach_is_transitive(stakes, b, leaders[ranks[a]], a)
-  } else if reaches(stakes, a, b) and reaches(stakes, b, a) {
+    routes.reach_is_transitive(stakes, a, leaders[ranks[a]], b)
+    routes.reach_is_transitive(stakes, b, leaders[ranks[a]], a)
+  } else if routes.reaches(stakes, a, b) and routes.reaches(stakes, b, a) {
     ranks_rise(stakes, ranks, a, b)
     ranks_rise(stakes, ranks, b, a)  // So neither rank is above the other.
   }
