@@ -1,4 +1,5 @@
 import system { FakeDisk }
+import ./books { Books }
 import ./layout { companies_by_name, company_group, group_size }
 import ./register
 import ./storage/scratch { in_new_store }
@@ -8,8 +9,9 @@ with Fs, Disk, FileInfo, FileControl = FakeDisk.new()
 // Companies 1 and 2 own each other, and both own 3. Then `spoil` breaks something, as a bug might.
 fn expect_found(problem: Str, spoil: fn(edit Pager)) {
   in_new_store((edit pager) => {
+    var books = Books()
     for (owner, company) in [("A", "B"), ("B", "A"), ("A", "C"), ("B", "C")] {
-      _ = register.buy(edit pager, owner, company)
+      _ = register.buy(edit books, edit pager, owner, company)
     }
 
     expect check(edit pager) succeeds
@@ -31,7 +33,8 @@ test "groups that should have been fused are found" {
 test "a wrong count is found" {
   expect_found("the counts don't match the stakes", (edit pager) => {
     (source, target) = (groups.group_of(edit pager, 1), groups.group_of(edit pager, 3))
-    groups.uncount_stake(edit pager, source, target)
+    var books = Books()
+    books.uncount_stake(edit pager, source, target)
   })
 }
 

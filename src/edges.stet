@@ -16,6 +16,15 @@ pub fn Direction.neighbors(self, edit pager: Pager, node: Id) -> List<Id> {
   found
 }
 
+// Returns where an edge leads, and its node's next edge.
+pub fn Direction.follow(self, edit pager: Pager, edge: Id) -> (Id, Id?) {
+  (@far_end.get(edit pager, edge), @chain.next.link(edit pager, edge))
+}
+
+pub fn Edges.direction(self, is_forward: Bool) -> Direction {
+  if is_forward { @forward } else { @backward }
+}
+
 fn hash_of(source: Id, target: Id) -> u32 {
   xxh.xxh32(((u64(source) << 32) | u64(target)).le_bytes())
 }

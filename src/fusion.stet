@@ -6,15 +6,14 @@
 // et al., "Incremental cycle detection, topological ordering, and strong component maintenance").
 // They take one link each in turn, so neither pays for a huge group that the other doesn't reach.
 import graph
-import ./edges { Direction }
+import ./books { Books, LinkCursor }
 import ./groups
 import ./layout { GroupId, links }
-import ./order
+import ./moves { move_company }
 import ./storage/pager { Pager }
-import ./storage/records { Id }
 
-// A group that a search has met, and the next of its links to follow.
-data Lead { group: GroupId, position: Int, link: Id }
+// The position of a group that a search has met, and the next of its links to follow.
+data Lead { position: Int, link: LinkCursor }
 
 type Search {
   is_forward: Bool,
@@ -28,16 +27,12 @@ fn comes_first(is_forward: Bool, a: Lead, b: Lead) -> Bool {
   if is_forward { a.position < b.position } else { a.position > b.position }
 }
 
-fn Search.direction(self) -> Direction {
-  if @is_forward { links.forward } else { links.backward }
-}
-
-fn Search.meet(edit self, edit pager: Pager, group: GroupId) {
+fn Search.meet(edit self, edit books: Books, edit pager: Pager, group: GroupId) {
   if @met.has(group) { return }
-  position = order.position(edit pager, group)
+  position = books.position(edit pager, group)
   @met[group] = position
-  link = @direction().chain.first.link(edit pager, group) else return
-  @add_lead(Lead { group, position, link })
+  link = books.first_link(edit pager, group, @is_forward) else return
+  @add_lead(Lead { position, link })
 }
 
 fn Search.add_lead(edit self, lead: Lead) {
@@ -45,16 +40,13 @@ fn Search.add_lead(edit self, lead: Lead) {
   @leads.push(lead, (a, b) => comes_first(is_forward, a, b))
 }
 
-fn Search.follow_one_link(edit self, edit pager: Pager) {
+fn Search.follow_one_link(edit self, edit books: Books, edit pager: Pager) {
   is_forward = @is_forward
   lead = @leads.pop((a, b) => comes_first(is_forward, a, b)) else panic("the search has a lead")
-  if @direction().chain.next.link(edit pager, lead.link) is some(link) {
-    @add_lead(Lead { ..lead, link })
-  }
-
-  found = @direction().far_end.get(edit pager, lead.link)
-  @followed.push(if is_forward { (lead.group, found) } else { (found, lead.group) })
-  @meet(edit pager, found)
+  (found, next) = books.follow_link(edit pager, lead.link)
+  if next is some(link) { @add_lead(Lead { ..lead, link }) }
+  @followed.push(if is_forward { (lead.link.group, found) } else { (found, lead.link.group) })
+  @meet(edit books, edit pager, found)
 }
 
 // The groups that have to move, in their new order, which is these three lists one after another.
@@ -66,19 +58,19 @@ data Plan {
   below: List<GroupId>,    // those that the stake only leads to
 }
 
-fn plan(edit pager: Pager, source: GroupId, target: GroupId) -> Plan {
+fn plan(edit books: Books, edit pager: Pager, source: GroupId, target: GroupId) -> Plan {
   var down = Search { is_forward: true }, up = Search { is_forward: false }
-  down.meet(edit pager, target)
-  up.meet(edit pager, source)
+  down.meet(edit books, edit pager, target)
+  up.meet(edit books, edit pager, source)
   while down.leads.peek() is some(a) and up.leads.peek() is some(b) and a.position < b.position {
-    down.follow_one_link(edit pager)
-    up.follow_one_link(edit pager)
+    down.follow_one_link(edit books, edit pager)
+    up.follow_one_link(edit books, edit pager)
   }
 
   // Every link has been followed out of the groups that `down` met before the pivot, and into those
   // that `up` met after it. So every path from the target to the source has been followed in full.
   (pivot, pivot_position) = match down.leads.peek() {
-    some(lead) if lead.position < up.met[source] => (lead.group, lead.position)
+    some(lead) if lead.position < up.met[source] => (lead.link.group, lead.position)
     else => (source, up.met[source])
   }
 
@@ -108,38 +100,35 @@ fn reached(start: GroupId, steps: [(GroupId, GroupId)]) -> Set<GroupId> {
 
 // Restores the groups and their order after a stake has been counted from `source` to `target`.
 // Returns the number of groups that were fused into one, or none if it closed no loop.
-pub fn absorb_stake(edit pager: Pager, source: GroupId, target: GroupId) -> Size? {
-  if order.position(edit pager, source) <= order.position(edit pager, target) { return none }
+pub fn absorb_stake(
+  edit books: Books,
+  edit pager: Pager,
+  source: GroupId,
+  target: GroupId,
+) -> Size? {
+  if books.position(edit pager, source) <= books.position(edit pager, target) { return none }
 
-  Plan { pivot, above, on_loop, below } = plan(edit pager, source, target)
-  for group in above + on_loop + below {
-    if group != pivot { order.remove(edit pager, group) }
-  }
-
-  anchor = order.previous(edit pager, pivot)
-  order.remove(edit pager, pivot)
-  if on_loop.is_empty() {
-    order.insert_all(edit pager, anchor, above + below)
+  Plan { pivot, above, on_loop, below } = plan(edit books, edit pager, source, target)
+  moving = above + on_loop + below
+  sizes = on_loop.map(group => groups.size_of(edit pager, group))
+  at = sizes.find_max_by(size => size) else {
+    books.reorder(edit pager, pivot, moving, moving)
     return none
   }
 
-  fused = fuse(edit pager, on_loop)
-  order.insert_all(edit pager, anchor, above + [fused] + below)
+  books.reorder(edit pager, pivot, moving, above + [on_loop[at]] + below)
+  fuse(edit books, edit pager, on_loop, on_loop[at])
   on_loop.size
 }
 
-// Moves the members of the smaller groups into the largest, and returns that.
-fn fuse(edit pager: Pager, parts: [GroupId]) -> GroupId {
-  sizes = parts.map(group => groups.size_of(edit pager, group))
-  largest = parts[sizes.find_max_by(size => size) else panic("a loop has groups on it")]
+// Moves the members of the smaller groups into the largest.
+fn fuse(edit books: Books, edit pager: Pager, parts: [GroupId], largest: GroupId) {
   for group in parts {
     if group == largest { continue }
-    for company in groups.members_of(edit pager, group) {
-      groups.move_company(edit pager, company, largest)
+    for company in books.members_of(edit pager, group) {
+      move_company(edit books, edit pager, company, largest)
     }
 
-    groups.remove_group(edit pager, group)
+    books.remove_group(edit pager, group)
   }
-
-  largest
 }

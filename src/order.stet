@@ -27,11 +27,11 @@ pub fn all_groups(edit pager: Pager) -> List<GroupId> { group_order.items(edit p
 
 pub fn last(edit pager: Pager) -> GroupId? { last_group.link(edit pager, head) }
 
-pub fn previous(edit pager: Pager, group: GroupId) -> GroupId? {
+fn previous(edit pager: Pager, group: GroupId) -> GroupId? {
   group_order.previous.link(edit pager, group)
 }
 
-pub fn remove(edit pager: Pager, group: GroupId) {
+fn remove(edit pager: Pager, group: GroupId) {
   if last(edit pager) == group {
     last_group.set_link(edit pager, head, previous(edit pager, group))
   }
@@ -39,8 +39,19 @@ pub fn remove(edit pager: Pager, group: GroupId) {
   group_order.remove(edit pager, head, group)
 }
 
+// Takes some groups out of the list, and puts `placed` where one of them, the pivot, was.
+pub fn replace(edit pager: Pager, pivot: GroupId, leaving: [GroupId], placed: [GroupId]) {
+  for group in leaving {
+    if group != pivot { remove(edit pager, group) }
+  }
+
+  anchor = previous(edit pager, pivot)
+  remove(edit pager, pivot)
+  insert_all(edit pager, anchor, placed)
+}
+
 // Puts groups that aren't in the list after `anchor`, or first if that's none.
-pub fn insert_all(edit pager: Pager, anchor: GroupId?, groups: [GroupId]) {
+fn insert_all(edit pager: Pager, anchor: GroupId?, groups: [GroupId]) {
   var left = anchor
   for group in groups {
     insert(edit pager, left, group)

@@ -34,36 +34,40 @@ fn expect_same_as(edit pages: Pager, model: Model) {
 // Each company's group, and each group's position.
 fn grouping(edit pages: Pager) -> List<(layout.GroupId, Int)> {
   names.all_companies(edit pages).map(company => {
-    group = group_of(edit pages, company)
+    group = groups.group_of(edit pages, company)
     (group, order.position(edit pages, group))
   })
 }
 
 fn expect_sale(edit pages: Pager, edit model: Model, owner: Name, company: Name) {
+  var books = Books()
   (groups_before, grouping_before) = (model.groups(), grouping(edit pages))
   model.sell(owner, company)
   gained = model.groups().size - groups_before.size
-  expect sell(edit pages, owner, company)
+  expect sell(edit books, edit pages, owner, company)
     == if gained == 0 { :unchanged } else { :divided(gained + 1) }
   if gained == 0 { expect grouping(edit pages) == grouping_before }
 }
 
 fn expect_purchase(edit pages: Pager, edit model: Model, owner: Name, company: Name) {
+  var books = Books()
   model.companies.extend([owner, company])
   count_before = model.groups().size
   model.buy(owner, company)
   lost = count_before - model.groups().size
-  expect buy(edit pages, owner, company) == if lost == 0 { :unchanged } else { :fused(lost + 1) }
+  expect buy(edit books, edit pages, owner, company)
+    == if lost == 0 { :unchanged } else { :fused(lost + 1) }
 }
 
 // Sells the stake if it's held, and otherwise buys it, in both the register and the model.
 fn trade(edit pages: Pager, edit model: Model, from: Int, to: Int) {
+  var books = Books()
   (owner, company) = ("c{from}", "c{to}")
   if model.stakes.has((owner, company)) {
-    expect buy(edit pages, owner, company) fails :already_held(_, _)
+    expect buy(edit books, edit pages, owner, company) fails :already_held(_, _)
     expect_sale(edit pages, edit model, owner, company)
   } else {
-    expect sell(edit pages, owner, company) fails Refusal(_)
+    expect sell(edit books, edit pages, owner, company) fails Refusal(_)
     expect_purchase(edit pages, edit model, owner, company)
   }
 

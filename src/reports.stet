@@ -4,7 +4,7 @@ import ./groups { group_of }
 import ./layout { GroupId, companies, group_table, links, stakes }
 import ./names { Name, all_companies, name_of }
 import ./order
-import ./register { known_company }
+import ./register { Refusal }
 import ./storage/pager { Pager }
 
 fn sorted_lines(take lines: List<Text>) -> Text {
@@ -38,7 +38,7 @@ pub fn group_members(edit pager: Pager, name: Name) -> Text {
 }
 
 fn group_named_by(edit pager: Pager, member: Name) -> GroupId {
-  company = known_company(edit pager, member)
+  company = names.find_company(edit pager, member) else fail Refusal.unknown(member)
   group_of(edit pager, company)
 }
 

@@ -8,6 +8,11 @@ pub spec fn holds(stakes: [Stake], owner: Int, company: Int) -> Bool {
   any stake in stakes { stake.owner == owner and stake.company == company }
 }
 
+pub spec fn without_stake(stakes: [Stake], stake: Stake) -> [Stake] {
+  at = stakes.find_where(held => held == stake) else return stakes
+  stakes.without(at)
+}
+
 pub spec fn is_route(stakes: [Stake], companies: [Int], from: Int, to: Int) -> Bool {
   companies.size > 0
     and companies[0] == from

@@ -1,4 +1,6 @@
 import system { FakeDisk }
+import ./groups { add_group_for, counts_from, members_of, size_of }
+import ./layout { stakes }
 import ./storage/scratch { in_new_store }
 
 with Fs, Disk, FileInfo, FileControl = FakeDisk.new()
@@ -11,16 +13,17 @@ test "the counts equal the stakes, wherever the companies are moved" (
   moves: List<(Company, Group)>,
 ) {
   in_new_store((edit pager) => {
+    var books = Books()
     ids: List<u32> = [1, 2, 3, 4]
     for company in ids { expect add_group_for(edit pager, company) == company }
     for (owner, company) in held {
       _ = stakes.add(edit pager, owner, company)
-      count_stake(edit pager, owner, company)
+      books.count_stake(edit pager, owner, company)
     }
 
     var homes = Map.of(ids, id => (id, id))
     for (company, group) in moves {
-      move_company(edit pager, company, group)
+      move_company(edit books, edit pager, company, group)
       homes[company] = group
     }
 

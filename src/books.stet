@@ -1,0 +1,267 @@
+// Each read and write of the records that a trade makes, with what it means in a ledger.
+//
+// This is where the proofs of trades stop. A write is also made in the ledger, and a read is
+// compared with it. `agrees` stays true for as long as the records give back what was put in them,
+// which is only tested, and every claim about trades has it as a condition.
+import ./groups
+import ./layout { CompanyId, GroupId, link_count, links, stakes }
+import ./ledger { Ledger, is_reordered, keeps_order, neighbors_in }
+import ./names { Name }
+import ./order
+import ./routes { Stake, holds }
+import ./storage/pager { Pager }
+import ./storage/records { Id }
+
+pub type Books { pub readonly ledger: ProofOnly<Ledger>, pub readonly agrees: ProofOnly<Bool> }
+  claim every method {
+    if @agrees { old @agrees }
+  }
+
+// No code can read the ledger, so a trade does the same whichever one it's given. This is an empty
+// store's, and the claims hold for all of them, including the one for the store that's really open.
+pub fn Books.new() -> Books {
+  Books { ledger: proof_only(Ledger {}), agrees: proof_only(true) }
+}
+
+fn Books.rely_on(edit self, fact: ProofOnly<Bool>) { @agrees = proof_only(@agrees and fact) }
+
+// Whether nothing has been written since the books were as in `was`.
+pub spec fn Books.has_only_read(self, was: Books) -> Bool {
+  identical(@ledger, was.ledger) and (was.agrees or not @agrees)
+}
+
+// ## Companies
+
+pub fn Books.find_company(edit self, edit pager: Pager, name: Name) -> CompanyId? {
+  company = names.find_company(edit pager, name)
+  @rely_on(proof_only(company == @ledger.ids.get(name)))
+  company
+}
+
+// Adds a company in a group of its own, which goes first in the order, or else last.
+pub fn Books.add_company(edit self, edit pager: Pager, name: Name, is_first: Bool) -> CompanyId {
+  company = names.add_company(edit pager, name)
+  anchor = if is_first { none } else { order.last(edit pager) }
+  group = groups.add_group_for(edit pager, company)
+  order.insert(edit pager, anchor, group)
+
+  spec next = @ledger.with_next_positions()
+  @rely_on(proof_only(not @ledger.homes.has(company) and not @ledger.groups.has(group)))
+  @rely_on(proof_only(keeps_order(@ledger.positions, next.positions, [], [group])))
+  @ledger = proof_only(
+    Ledger {
+      ..next,
+      ids: next.ids.with_entry(name, company),
+      groups: next.groups.with_key(group),
+      homes: next.homes.with_entry(company, group),
+    }
+  )
+  company
+}
+
+// ## Stakes
+
+// Returns false if the stake is held already.
+pub fn Books.add_stake(edit self, edit pager: Pager, owner: CompanyId, company: CompanyId) -> Bool {
+  is_held = stakes.find(edit pager, owner, company) is not none
+  @rely_on(proof_only(is_held == holds(@ledger.stakes, owner, company)))
+  if is_held { return false }
+
+  _ = stakes.add(edit pager, owner, company)
+  @ledger = proof_only(Ledger { ..@ledger, stakes: @ledger.stakes + [Stake { owner, company }] })
+  true
+}
+
+// Returns false if the stake isn't held.
+pub fn Books.remove_stake(
+  edit self,
+  edit pager: Pager,
+  owner: CompanyId,
+  company: CompanyId,
+) -> Bool {
+  found = stakes.find(edit pager, owner, company)
+  @rely_on(proof_only((found is not none) == holds(@ledger.stakes, owner, company)))
+  stakes.remove(edit pager, found else return false)
+  @ledger = proof_only(
+    Ledger { ..@ledger, stakes: routes.without_stake(@ledger.stakes, Stake { owner, company }) }
+  )
+  true
+}
+
+pub fn Books.neighbors(
+  edit self,
+  edit pager: Pager,
+  company: CompanyId,
+  is_forward: Bool,
+) -> List<CompanyId> {
+  found = stakes.direction(is_forward).neighbors(edit pager, company)
+  @rely_on(
+    proof_only(
+      is_permutation(found.map(id => Int(id)), neighbors_in(@ledger.stakes, company, is_forward))
+    )
+  )
+  found
+}
+
+// One of a company's stakes, for a search that can't afford to list them all.
+pub type StakeCursor {
+  id: Id,
+  pub readonly is_forward: Bool,
+  pub readonly company: ProofOnly<CompanyId>,
+}
+
+pub fn first_stake(edit pager: Pager, company: CompanyId, is_forward: Bool) -> StakeCursor? {
+  id = try stakes.direction(is_forward).chain.first.link(edit pager, company)
+  StakeCursor { id, is_forward, company: proof_only(company) }
+}
+
+// Returns the company that the stake leads to, and the next stake.
+pub fn Books.follow_stake(
+  edit self,
+  edit pager: Pager,
+  stake: StakeCursor,
+) -> (CompanyId, StakeCursor?) {
+  (far, next) = stakes.direction(stake.is_forward).follow(edit pager, stake.id)
+  @rely_on(
+    proof_only(
+      if stake.is_forward {
+        holds(@ledger.stakes, stake.company, far)
+      } else {
+        holds(@ledger.stakes, far, stake.company)
+      }
+    )
+  )
+  (far, next.map(id => StakeCursor { ..stake, id }))
+}
+
+// ## Groups
+
+pub fn Books.group_of(edit self, edit pager: Pager, company: CompanyId) -> GroupId {
+  group = groups.group_of(edit pager, company)
+  @rely_on(proof_only(group == @ledger.group(company)))
+  group
+}
+
+// In the order of their records, so that a walk through them reads each page of companies once.
+pub fn Books.members_of(edit self, edit pager: Pager, group: GroupId) -> List<CompanyId> {
+  members = groups.members_of(edit pager, group).sorted()
+  @rely_on(proof_only(ledger.are_distinct(members)))
+  @rely_on(
+    proof_only(
+      every company: CompanyId {
+        members.has(company) == (@ledger.homes.get(company) == group)
+      }
+    )
+  )
+  members
+}
+
+// Leaves the counts as they are.
+pub fn Books.set_group(edit self, edit pager: Pager, company: CompanyId, group: GroupId) {
+  groups.set_group(edit pager, company, group)
+  @ledger = proof_only(Ledger { ..@ledger, homes: @ledger.homes.with_entry(company, group) })
+}
+
+// Adds a group that has no members, and no place in the order yet.
+pub fn Books.add_group(edit self, edit pager: Pager) -> GroupId {
+  group = groups.add_group(edit pager)
+  @rely_on(proof_only(not @ledger.groups.has(group)))
+  @ledger = proof_only(Ledger { ..@ledger, groups: @ledger.groups.with_key(group) })
+  group
+}
+
+pub fn Books.remove_group(edit self, edit pager: Pager, group: GroupId) {
+  groups.remove_group(edit pager, group)
+  @ledger = proof_only(Ledger { ..@ledger, groups: @ledger.groups.without(group) })
+}
+
+// ## The order of the groups
+
+pub fn Books.position(edit self, edit pager: Pager, group: GroupId) -> Int {
+  position = order.position(edit pager, group)
+  @rely_on(proof_only(not @ledger.positions.has(group) or position == @ledger.position(group)))
+  position
+}
+
+// Takes some groups out of the order, and puts `placed` where one of them, the pivot, was.
+pub fn Books.reorder(
+  edit self,
+  edit pager: Pager,
+  pivot: GroupId,
+  leaving: [GroupId],
+  placed: [GroupId],
+) {
+  order.replace(edit pager, pivot, leaving, placed)
+  spec next = @ledger.with_next_positions()
+  @rely_on(proof_only(is_reordered(@ledger.positions, next.positions, pivot, leaving, placed)))
+  @ledger = proof_only(next)
+}
+
+// ## Counts
+
+// Counts one more stake from one group to another. Stakes inside a group aren't counted.
+pub fn Books.count_stake(edit self, edit pager: Pager, source: GroupId, target: GroupId) {
+  if source == target { return }
+  link = links.find(edit pager, source, target) else links.add(edit pager, source, target)
+  count = link_count.get(edit pager, link)
+  link_count.set(edit pager, link, count + 1)
+  @note_count(source, target, count, count + 1)
+}
+
+// The opposite of `count_stake`. A link goes with its last stake.
+pub fn Books.uncount_stake(edit self, edit pager: Pager, source: GroupId, target: GroupId) {
+  if source == target { return }
+  link = links.find(edit pager, source, target) else panic("each stake between groups is counted")
+  count = link_count.get(edit pager, link)
+  if count == 1 {
+    links.remove(edit pager, link)
+  } else {
+    link_count.set(edit pager, link, count - 1)
+  }
+
+  @note_count(source, target, count, count - 1)
+}
+
+fn Books.note_count(edit self, source: GroupId, target: GroupId, was: u32, now: u32) {
+  @rely_on(proof_only(was == @ledger.count(source, target)))
+  @ledger =
+    proof_only(Ledger { ..@ledger, counts: @ledger.counts.with_entry((source, target), now) })
+}
+
+// One of a group's links. `passed` has the groups that its earlier links lead to.
+pub type LinkCursor {
+  id: Id,
+  pub readonly is_forward: Bool,
+  pub readonly group: GroupId,
+  pub readonly passed: ProofOnly<List<GroupId>>,
+}
+
+pub fn Books.first_link(
+  edit self,
+  edit pager: Pager,
+  group: GroupId,
+  is_forward: Bool,
+) -> LinkCursor? {
+  first = links.direction(is_forward).chain.first.link(edit pager, group)
+  @rely_on(
+    proof_only(
+      first is not none or every other: GroupId { not @ledger.has_link(group, other, is_forward) }
+    )
+  )
+  LinkCursor { id: try first, is_forward, group, passed: proof_only([]) }
+}
+
+// Returns the group that the link leads to, and the next link.
+pub fn Books.follow_link(edit self, edit pager: Pager, link: LinkCursor) -> (GroupId, LinkCursor?) {
+  (far, next) = links.direction(link.is_forward).follow(edit pager, link.id)
+  spec passed = link.passed + [far]
+  @rely_on(proof_only(@ledger.has_link(link.group, far, link.is_forward)))
+  @rely_on(
+    proof_only(
+      next is not none or every other: GroupId {
+        if @ledger.has_link(link.group, other, link.is_forward) { passed.has(other) }
+      }
+    )
+  )
+  (far, LinkCursor { ..link, id: next else return (far, none), passed: proof_only(passed) })
+}
