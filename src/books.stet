@@ -30,9 +30,17 @@ pub spec fn Books.has_only_read(self, was: Books) -> Bool {
   identical(@ledger, was.ledger) and (was.agrees or not @agrees)
 }
 
+pub spec fn Books.has_only_counted(self, was: Books) -> Bool {
+  identical(@ledger, Ledger { ..was.ledger, counts: @ledger.counts })
+    and (was.agrees or not @agrees)
+}
+
 // ## Companies
 
 pub fn Books.find_company(edit self, edit pager: Pager, name: Name) -> CompanyId? {
+  claim @has_only_read(old self)
+  claim if succeeds and @agrees { result == @ledger.ids.get(name) }
+
   company = names.find_company(edit pager, name)
   @rely_on(proof_only(company == @ledger.ids.get(name)))
   company
@@ -94,6 +102,11 @@ pub fn Books.neighbors(
   company: CompanyId,
   is_forward: Bool,
 ) -> List<CompanyId> {
+  claim @has_only_read(old self)
+  claim if succeeds and @agrees {
+    is_permutation(result.map(id => Int(id)), neighbors_in(@ledger.stakes, company, is_forward))
+  }
+
   found = stakes.direction(is_forward).neighbors(edit pager, company)
   @rely_on(
     proof_only(
@@ -137,6 +150,9 @@ pub fn Books.follow_stake(
 // ## Groups
 
 pub fn Books.group_of(edit self, edit pager: Pager, company: CompanyId) -> GroupId {
+  claim @has_only_read(old self)
+  claim if succeeds and @agrees { result == @ledger.group(company) }
+
   group = groups.group_of(edit pager, company)
   @rely_on(proof_only(group == @ledger.group(company)))
   group
@@ -158,6 +174,13 @@ pub fn Books.members_of(edit self, edit pager: Pager, group: GroupId) -> List<Co
 
 // Leaves the counts as they are.
 pub fn Books.set_group(edit self, edit pager: Pager, company: CompanyId, group: GroupId) {
+  claim if succeeds {
+    identical(@ledger, Ledger {
+      ..old @ledger,
+      homes: (old @ledger).homes.with_entry(company, group),
+    })
+  }
+
   groups.set_group(edit pager, company, group)
   @ledger = proof_only(Ledger { ..@ledger, homes: @ledger.homes.with_entry(company, group) })
 }
@@ -201,6 +224,9 @@ pub fn Books.reorder(
 
 // Counts one more stake from one group to another. Stakes inside a group aren't counted.
 pub fn Books.count_stake(edit self, edit pager: Pager, source: GroupId, target: GroupId) {
+  claim @has_only_counted(old self)
+  claim if succeeds and @agrees { ledger.is_counted(old @ledger, @ledger, source, target, 1) }
+
   if source == target { return }
   link = links.find(edit pager, source, target) else links.add(edit pager, source, target)
   count = link_count.get(edit pager, link)
@@ -210,6 +236,9 @@ pub fn Books.count_stake(edit self, edit pager: Pager, source: GroupId, target: 
 
 // The opposite of `count_stake`. A link goes with its last stake.
 pub fn Books.uncount_stake(edit self, edit pager: Pager, source: GroupId, target: GroupId) {
+  claim @has_only_counted(old self)
+  claim if succeeds and @agrees { ledger.is_counted(old @ledger, @ledger, source, target, -1) }
+
   if source == target { return }
   link = links.find(edit pager, source, target) else panic("each stake between groups is counted")
   count = link_count.get(edit pager, link)

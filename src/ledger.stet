@@ -25,6 +25,37 @@ pub spec fn Ledger.count(self, source: GroupId, target: GroupId) -> u32 {
   @counts.get((source, target)) else 0
 }
 
+pub spec fn Ledger.count_among(self, stakes: [Stake], source: GroupId, target: GroupId) -> Int {
+  stakes.count(stake => @group(stake.owner) == source and @group(stake.company) == target)
+}
+
+// Every count between two groups equals the stakes that it stands for.
+pub spec fn Ledger.has_right_counts(self) -> Bool {
+  opaque
+  every source: GroupId {
+    every target: GroupId {
+      @count(source, target)
+        == if source == target { 0 } else { @count_among(@stakes, source, target) }
+    }
+  }
+}
+
+// Whether one count has changed by this much, and no other has. A group has no count to itself.
+pub spec fn is_counted(
+  was: Ledger,
+  now: Ledger,
+  source: GroupId,
+  target: GroupId,
+  change: Int,
+) -> Bool {
+  every a: GroupId {
+    every b: GroupId {
+      now.count(a, b)
+        == was.count(a, b) + if a == source and b == target and a != b { change } else { 0 }
+    }
+  }
+}
+
 // Whether there's a count from `near` to `far`, or going backward, from `far` to `near`.
 pub spec fn Ledger.has_link(self, near: GroupId, far: GroupId, is_forward: Bool) -> Bool {
   if is_forward { @count(near, far) > 0 } else { @count(far, near) > 0 }
