@@ -1,10 +1,10 @@
 // Divides a group, if the sale of a stake inside it has broken its circle.
 //
 // A path between two members never leaves their group, so no search here goes outside it.
-import graph
 import ./books { Books, StakeCursor, first_stake }
 import ./layout { CompanyId, GroupId, stakes }
 import ./moves { move_company }
+import ./pieces { Holdings, Pieces }
 import ./storage/pager { Pager }
 
 // A breadth-first search that follows one stake at a time.
@@ -48,22 +48,19 @@ fn has_path(
   }
 }
 
-// Sorts a group's members into the groups that they now form, each before those that it holds
-// stakes in.
-fn pieces_of(edit books: Books, edit pager: Pager, group: GroupId) -> List<List<CompanyId>> {
-  members = books.members_of(edit pager, group)
-  var nodes = Map<CompanyId, Int>(), inside = graph.Graph.new()
-  for node, member in members { nodes[member] = node }
+// Reads the stakes among a group's members, who are numbered by their places in this list.
+fn read_holdings(edit books: Books, edit pager: Pager, members: [CompanyId]) -> Holdings {
+  var numbers = Map<CompanyId, u32>(), holdings = Holdings.new()
+  for number, member in members { numbers[member] = u32(number) }
   for member in members {
     for held in books.neighbors(edit pager, member, is_forward: true) {
-      if nodes.get(held) is some(node) { inside.add(node) }
+      if numbers.get(held) is some(number) { holdings.add(number) }
     }
 
-    inside.end_node()
+    holdings.end_company()
   }
 
-  found = inside.strongly_connected_components()
-  List.filled_by(found.count, at => found.members(found.count - 1 - at).map(node => members[node]))
+  holdings
 }
 
 // Restores the groups after `owner` has sold its stake in another member of its group. Returns the
@@ -79,20 +76,30 @@ pub fn reexamine(
   // Any path that used the stake can take this one in its place.
   if has_path(edit books, edit pager, group, owner, company) { return none }
 
-  // The largest piece stays as it is, and only the others' members move.
-  pieces = pieces_of(edit books, edit pager, group)
-  largest = pieces.find_max_by(piece => piece.size) else panic("a group has members")
+  members = books.members_of(edit pager, group)
+  pieces = read_holdings(edit books, edit pager, members).pieces()
+  split(edit books, edit pager, group, members, pieces)
+  pieces.sizes.size
+}
+
+// The largest piece stays as it is, and only the others' members move.
+fn split(
+  edit books: Books,
+  edit pager: Pager,
+  group: GroupId,
+  members: [CompanyId],
+  pieces: Pieces,
+) {
+  largest = pieces.sizes.find_max_by(size => size) else panic("a group has members")
   var successors = List<GroupId>()
-  for at, piece in pieces {
-    successors.push(if at == largest { group } else { split_off(edit books, edit pager, piece) })
+  for rank in 0..pieces.sizes.size {
+    successors.push(if rank == largest { group } else { books.add_group(edit pager) })
+  }
+
+  for number, member in members {
+    successor = successors[pieces.ranks[number]]
+    if successor != group { move_company(edit books, edit pager, member, successor) }
   }
 
   books.reorder(edit pager, group, [group], successors)
-  pieces.size
-}
-
-fn split_off(edit books: Books, edit pager: Pager, piece: [CompanyId]) -> GroupId {
-  group = books.add_group(edit pager)
-  for company in piece { move_company(edit books, edit pager, company, group) }
-  group
 }

@@ -40,6 +40,13 @@ pub proof fn reaches_itself(stakes: [Stake], company: Int) {
   route_shows_reach(stakes, Route { companies: [company] }, company, company)
 }
 
+pub proof fn stake_reaches(stakes: [Stake], owner: Int, company: Int) {
+  require holds(stakes, owner, company)
+  claim reaches(stakes, owner, company)
+
+  route_shows_reach(stakes, Route { companies: [owner, company] }, owner, company)
+}
+
 proof fn routes_join(stakes: [Stake], first: [Int], second: [Int], a: Int, b: Int, c: Int) {
   require is_route(stakes, first, a, b), is_route(stakes, second, b, c)
   claim reaches(stakes, a, c)
