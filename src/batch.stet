@@ -27,7 +27,8 @@ fn parse(line: [u8]) -> Trade {
   Trade { verb, owner, company }
 }
 
-fn Summary.make_trade(edit self, edit books: Books, edit pager: Pager, trade: Trade) {
+fn Summary.make_trade(edit self, edit pager: Pager, trade: Trade) {
+  var books = Books()
   regrouping = match trade.verb {
     :buy => register.buy(edit books, edit pager, trade.owner, trade.company)
     :sell => register.sell(edit books, edit pager, trade.owner, trade.company)
@@ -42,12 +43,12 @@ fn Summary.make_trade(edit self, edit books: Books, edit pager: Pager, trade: Tr
 }
 
 // Makes the trades in order. It fails at the first bad line, which abandons the whole change.
-pub fn apply(edit books: Books, edit pager: Pager, input: [u8]) -> Summary {
+pub fn apply(edit pager: Pager, input: [u8]) -> Summary {
   var summary = Summary {}
   for at, line in (input.strip_prefix(byte_order_mark) else input).lines() {
     if line.is_empty() { continue }
     trade = parse(line) catch mistake { fail BadLine { number: at + 1, problem: mistake.message } }
-    summary.make_trade(edit books, edit pager, trade) catch Refusal(refusal) {
+    summary.make_trade(edit pager, trade) catch Refusal(refusal) {
       fail BadLine { number: at + 1, problem: refusal.message() }
     }
   }

@@ -20,6 +20,8 @@ pub type Books { pub readonly ledger: ProofOnly<Ledger>, pub readonly agrees: Pr
 // No code can read the ledger, so a trade does the same whichever one it's given. This is an empty
 // store's, and the claims hold for all of them, including the one for the store that's really open.
 pub fn Books.new() -> Books {
+  claim result.ledger.is_right()
+
   Books { ledger: proof_only(Ledger {}), agrees: proof_only(true) }
 }
 
@@ -32,6 +34,11 @@ pub spec fn Books.has_only_read(self, was: Books) -> Bool {
 
 pub spec fn Books.has_only_counted(self, was: Books) -> Bool {
   identical(@ledger, Ledger { ..was.ledger, counts: @ledger.counts })
+    and (was.agrees or not @agrees)
+}
+
+pub spec fn Books.has_only_moved(self, was: Books) -> Bool {
+  identical(@ledger, Ledger { ..was.ledger, homes: @ledger.homes, counts: @ledger.counts })
     and (was.agrees or not @agrees)
 }
 
@@ -87,6 +94,14 @@ pub fn Books.remove_stake(
   owner: CompanyId,
   company: CompanyId,
 ) -> Bool {
+  claim if succeeds and @agrees { result == holds(old @ledger.stakes, owner, company) }
+  claim if succeeds and result {
+    identical(@ledger, Ledger {
+      ..old @ledger,
+      stakes: routes.without_stake(old @ledger.stakes, Stake { owner, company }),
+    })
+  }
+
   found = stakes.find(edit pager, owner, company)
   @rely_on(proof_only((found is not none) == holds(@ledger.stakes, owner, company)))
   stakes.remove(edit pager, found else return false)
@@ -123,7 +138,19 @@ pub type StakeCursor {
   pub readonly company: ProofOnly<CompanyId>,
 }
 
+pub spec fn StakeCursor.leads_to(self, ledger: Ledger, far: CompanyId) -> Bool {
+  if @is_forward {
+    holds(ledger.stakes, @company, far)
+  } else {
+    holds(ledger.stakes, far, @company)
+  }
+}
+
 pub fn first_stake(edit pager: Pager, company: CompanyId, is_forward: Bool) -> StakeCursor? {
+  claim if succeeds and result is some(stake) {
+    stake.company == company and stake.is_forward == is_forward
+  }
+
   id = try stakes.direction(is_forward).chain.first.link(edit pager, company)
   StakeCursor { id, is_forward, company: proof_only(company) }
 }
@@ -134,16 +161,14 @@ pub fn Books.follow_stake(
   edit pager: Pager,
   stake: StakeCursor,
 ) -> (CompanyId, StakeCursor?) {
+  claim @has_only_read(old self)
+  claim if succeeds and @agrees { stake.leads_to(@ledger, result.0) }
+  claim if succeeds and result.1 is some(next) {
+    next.company == stake.company and next.is_forward == stake.is_forward
+  }
+
   (far, next) = stakes.direction(stake.is_forward).follow(edit pager, stake.id)
-  @rely_on(
-    proof_only(
-      if stake.is_forward {
-        holds(@ledger.stakes, stake.company, far)
-      } else {
-        holds(@ledger.stakes, far, stake.company)
-      }
-    )
-  )
+  @rely_on(proof_only(stake.leads_to(@ledger, far)))
   (far, next.map(id => StakeCursor { ..stake, id }))
 }
 
@@ -160,15 +185,11 @@ pub fn Books.group_of(edit self, edit pager: Pager, company: CompanyId) -> Group
 
 // In the order of their records, so that a walk through them reads each page of companies once.
 pub fn Books.members_of(edit self, edit pager: Pager, group: GroupId) -> List<CompanyId> {
+  claim @has_only_read(old self)
+  claim if succeeds and @agrees { @ledger.are_members(result, group) }
+
   members = groups.members_of(edit pager, group).sorted()
-  @rely_on(proof_only(ledger.are_distinct(members)))
-  @rely_on(
-    proof_only(
-      every company: CompanyId {
-        members.has(company) == (@ledger.homes.get(company) == group)
-      }
-    )
-  )
+  @rely_on(proof_only(@ledger.are_members(members, group)))
   members
 }
 
@@ -187,6 +208,11 @@ pub fn Books.set_group(edit self, edit pager: Pager, company: CompanyId, group: 
 
 // Adds a group that has no members, and no place in the order yet.
 pub fn Books.add_group(edit self, edit pager: Pager) -> GroupId {
+  claim if succeeds and @agrees { not (old @ledger).groups.has(result) }
+  claim if succeeds {
+    identical(@ledger, Ledger { ..old @ledger, groups: (old @ledger).groups.with_key(result) })
+  }
+
   group = groups.add_group(edit pager)
   @rely_on(proof_only(not @ledger.groups.has(group)))
   @ledger = proof_only(Ledger { ..@ledger, groups: @ledger.groups.with_key(group) })
@@ -214,6 +240,11 @@ pub fn Books.reorder(
   leaving: [GroupId],
   placed: [GroupId],
 ) {
+  claim if succeeds { identical(@ledger, (old @ledger).with_next_positions()) }
+  claim if succeeds and @agrees {
+    is_reordered(old @ledger.positions, @ledger.positions, pivot, leaving, placed)
+  }
+
   order.replace(edit pager, pivot, leaving, placed)
   spec next = @ledger.with_next_positions()
   @rely_on(proof_only(is_reordered(@ledger.positions, next.positions, pivot, leaving, placed)))

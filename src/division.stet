@@ -1,21 +1,33 @@
 // Divides a group, if the sale of a stake inside it has broken its circle.
 //
 // A path between two members never leaves their group, so no search here goes outside it.
+part proofs/division
+
 import ./books { Books, StakeCursor, first_stake }
-import ./layout { CompanyId, GroupId, stakes }
+import ./layout { CompanyId, GroupId }
+import ./ledger { Ledger, are_distinct, is_reordered }
 import ./moves { move_company }
 import ./pieces { Holdings, Pieces }
+import ./routes { Stake, holds, reach_is_transitive, reaches }
 import ./storage/pager { Pager }
 
 // A breadth-first search that follows one stake at a time.
 type Search {
   group: GroupId,
+  start: CompanyId,
   is_forward: Bool,
   met: Set<CompanyId> = Set(),
   leads: Deque<StakeCursor> = Deque(),  // the next stake of each company that has more to follow
 }
 
 fn Search.meet(edit self, edit books: Books, edit pager: Pager, company: CompanyId) {
+  proved require if books.agrees {
+    @is_valid(books.ledger) and is_joined(books.ledger.stakes, @start, company, @is_forward)
+  }
+
+  claim books.has_only_read(old books)
+  claim if succeeds and books.agrees { @is_valid(books.ledger) }
+
   if @met.has(company) or books.group_of(edit pager, company) != @group { return }
   @met.add(company)
   if first_stake(edit pager, company, @is_forward) is some(stake) { @leads.push_back(stake) }
@@ -23,7 +35,19 @@ fn Search.meet(edit self, edit books: Books, edit pager: Pager, company: Company
 
 // Returns the company that the stake leads to, or none if the search is over.
 fn Search.follow_one_stake(edit self, edit books: Books, edit pager: Pager) -> CompanyId? {
-  (found, next) = books.follow_stake(edit pager, try @leads.pop_front())
+  proved require if books.agrees { @is_valid(books.ledger) }
+  claim books.has_only_read(old books)
+  claim if succeeds and books.agrees { @is_valid(books.ledger) }
+  claim if succeeds and books.agrees and result is some(found) {
+    is_joined(books.ledger.stakes, @start, found, @is_forward)
+  }
+
+  lead = try @leads.pop_front()
+  (found, next) = books.follow_stake(edit pager, lead)
+  proof if books.agrees {
+    joins_through(books.ledger.stakes, @start, lead.company, found, @is_forward)
+  }
+
   if next is some(stake) { @leads.push_front(stake) }
   @meet(edit books, edit pager, found)
   found
@@ -37,12 +61,21 @@ fn has_path(
   from: CompanyId,
   to: CompanyId,
 ) -> Bool {
+  claim books.has_only_read(old books)
+  claim if succeeds and books.agrees and result { reaches(books.ledger.stakes, from, to) }
+
+  proof routes.reaches_itself(books.ledger.stakes, from)
+  proof routes.reaches_itself(books.ledger.stakes, to)
+  proof searches_meet(books.ledger.stakes, from, to)
   if from == to { return true }
-  var down = Search { group, is_forward: true }
-  var up = Search { group, is_forward: false }
+  var down = Search { group, start: from, is_forward: true }
+  var up = Search { group, start: to, is_forward: false }
   down.meet(edit books, edit pager, from)
   up.meet(edit books, edit pager, to)
   loop {
+    invariant books.has_only_read(old books)
+    invariant if books.agrees { down.is_valid(books.ledger) and up.is_valid(books.ledger) }
+
     if up.met.has(down.follow_one_stake(edit books, edit pager) else return false) { return true }
     if down.met.has(up.follow_one_stake(edit books, edit pager) else return false) { return true }
   }
@@ -50,17 +83,52 @@ fn has_path(
 
 // Reads the stakes among a group's members, who are numbered by their places in this list.
 fn read_holdings(edit books: Books, edit pager: Pager, members: [CompanyId]) -> Holdings {
-  var numbers = Map<CompanyId, u32>(), holdings = Holdings.new()
-  for number, member in members { numbers[member] = u32(number) }
-  for member in members {
-    for held in books.neighbors(edit pager, member, is_forward: true) {
-      if numbers.get(held) is some(number) { holdings.add(number) }
+  spec stakes = old books.ledger.stakes
+  claim books.has_only_read(old books)
+  claim if succeeds { result.count == members.size }
+  claim if succeeds and books.agrees and are_distinct(members) {
+    has_only_real(result.stakes, stakes, members)
+      and has_all_real(result.stakes, stakes, members, members.size)
+  }
+
+  numbers = number_members(members)
+  var holdings = Holdings.new()
+  for count, member in members {
+    invariant books.has_only_read(old books) and holdings.count == count
+    invariant if books.agrees and are_distinct(members) {
+      has_only_real(holdings.stakes, stakes, members)
+        and has_all_real(holdings.stakes, stakes, members, count)
+    }
+
+    held = books.neighbors(edit pager, member, is_forward: true)
+    proof if books.agrees { ledger.neighbors_are_held(stakes, member, held) }
+    for at, company in held {
+      invariant holdings.count == count
+      invariant if books.agrees and are_distinct(members) {
+        has_only_real(holdings.stakes, stakes, members)
+          and has_all_real(holdings.stakes, stakes, members, count)
+      }
+
+      invariant every done in 0..at {
+        if numbers.get(held[done]) is some(number) { holds(holdings.stakes, count, number) }
+      }
+
+      if numbers.get(company) is some(number) { holdings.add(number) }
     }
 
     holdings.end_company()
   }
 
   holdings
+}
+
+fn number_members(members: [CompanyId]) -> Map<CompanyId, u32> {
+  claim every member in members { result.has(member) }
+  claim every member, number in result { members.get(number) == member }
+
+  var numbers = Map<CompanyId, u32>()
+  for number, member in members { numbers[member] = u32(number) }
+  numbers
 }
 
 // Restores the groups after `owner` has sold its stake in another member of its group. Returns the
@@ -71,18 +139,31 @@ pub fn reexamine(
   owner: CompanyId,
   company: CompanyId,
 ) -> Size? {
+  spec was = old books.ledger
+  proved require if books.agrees {
+    was.homes.has(owner)
+      and was.is_right_except(was.group(owner))
+      and (was.are_joined() or not reaches(was.stakes, owner, company))
+  }
+
+  claim if books.agrees { old books.agrees }
+  claim if succeeds and books.agrees {
+    books.ledger.is_right() and books.ledger.has_only_divided(was, was.group(owner))
+  }
+
   group = books.group_of(edit pager, owner)
 
   // Any path that used the stake can take this one in its place.
   if has_path(edit books, edit pager, group, owner, company) { return none }
 
   members = books.members_of(edit pager, group)
-  pieces = read_holdings(edit books, edit pager, members).pieces()
+  holdings = read_holdings(edit books, edit pager, members)
+  pieces = holdings.pieces()
+  proof if books.agrees { pieces_are_circles(was.stakes, members, holdings, pieces) }
   split(edit books, edit pager, group, members, pieces)
   pieces.sizes.size
 }
 
-// The largest piece stays as it is, and only the others' members move.
 fn split(
   edit books: Books,
   edit pager: Pager,
@@ -90,16 +171,65 @@ fn split(
   members: [CompanyId],
   pieces: Pieces,
 ) {
-  largest = pieces.sizes.find_max_by(size => size) else panic("a group has members")
-  var successors = List<GroupId>()
-  for rank in 0..pieces.sizes.size {
-    successors.push(if rank == largest { group } else { books.add_group(edit pager) })
+  spec was = old books.ledger
+  proved require if books.agrees {
+    was.is_right_except(group)
+      and was.positions.has(group)
+      and was.are_members(members, group)
+      and are_circles(was.stakes, members, pieces.ranks)
   }
 
+  claim if books.agrees { old books.agrees }
+  claim if succeeds and books.agrees {
+    books.ledger.is_right() and books.ledger.has_only_divided(was, group)
+  }
+
+  successors = add_successors(edit books, edit pager, group, pieces.sizes)
+  spec start = books
   for number, member in members {
+    invariant books.has_only_moved(start)
+    invariant if books.agrees {
+      books.ledger.has_right_counts()
+        and are_rehomed(was, books.ledger, members, pieces.ranks, successors, number)
+    }
+
     successor = successors[pieces.ranks[number]]
     if successor != group { move_company(edit books, edit pager, member, successor) }
   }
 
   books.reorder(edit pager, group, [group], successors)
+  proof if books.agrees {
+    split_is_right(was, books.ledger, group, members, pieces.ranks, successors)
+  }
+}
+
+// Returns a group for each piece. The largest keeps the old one, so that its members needn't move.
+fn add_successors(
+  edit books: Books,
+  edit pager: Pager,
+  group: GroupId,
+  sizes: [Size],
+) -> List<GroupId> {
+  spec was = old books.ledger
+  proved require if books.agrees { was.groups.has(group) }
+  claim if books.agrees { old books.agrees }
+  claim if succeeds {
+    identical(books.ledger, Ledger { ..was, groups: books.ledger.groups })
+  }
+
+  claim if succeeds and books.agrees { are_successors(was, books.ledger, group, result) }
+
+  largest = sizes.find_max_by(size => size) else panic("a group has members")
+  var successors = List<GroupId>()
+  for rank in 0..sizes.size {
+    invariant if books.agrees and rank <= largest { not successors.has(group) }
+    invariant identical(books.ledger, Ledger { ..was, groups: books.ledger.groups })
+    invariant if books.agrees {
+      old books.agrees and are_successors(was, books.ledger, group, successors)
+    }
+
+    successors.push(if rank == largest { group } else { books.add_group(edit pager) })
+  }
+
+  successors
 }

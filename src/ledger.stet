@@ -1,6 +1,8 @@
 // What a register's records stand for, as plain values that claims can speak of. None of it runs.
+part proofs/ledger
+
 import ./layout { CompanyId, GroupId }
-import ./routes { Stake }
+import ./routes { Stake, holds, reaches }
 
 pub type Positions = SpecMap<GroupId, Int>
 
@@ -38,6 +40,65 @@ pub spec fn Ledger.has_right_counts(self) -> Bool {
         == if source == target { 0 } else { @count_among(@stakes, source, target) }
     }
   }
+}
+
+// Two companies share a group exactly when each can be reached from the other through stakes.
+pub spec fn Ledger.has_right_groups(self) -> Bool {
+  opaque
+  every a, group in @homes {
+    every b, other in @homes {
+      (group == other) == (reaches(@stakes, a, b) and reaches(@stakes, b, a))
+    }
+  }
+}
+
+// Nothing refers to a company or a group that isn't there.
+pub spec fn Ledger.is_whole(self) -> Bool {
+  (every _, company in @ids { @homes.has(company) })
+    and (every stake in @stakes { @homes.has(stake.owner) and @homes.has(stake.company) })
+    and (every _, group in @homes { @positions.has(group) })
+    and every group, _ in @positions { @groups.has(group) }
+}
+
+// Each of these stakes is inside a group, or leads to a later one.
+pub spec fn Ledger.is_ordered(self, stakes: [Stake]) -> Bool {
+  every stake in stakes {
+    @group(stake.owner) == @group(stake.company)
+      or is_before(@positions, @group(stake.owner), @group(stake.company))
+  }
+}
+
+// In each group, with at most one exception, the members all reach one another.
+pub spec fn Ledger.are_joined_except(self, exception: GroupId?) -> Bool {
+  every a, group in @homes {
+    every b, other in @homes {
+      if group == other and exception != group { reaches(@stakes, a, b) }
+    }
+  }
+}
+
+pub spec fn Ledger.are_joined(self) -> Bool { @are_joined_except(none) }
+
+// What every trade keeps true.
+pub spec fn Ledger.is_right(self) -> Bool { @is_right_except(none) }
+
+pub spec fn Ledger.is_right_except(self, broken: GroupId?) -> Bool {
+  @is_whole() and @has_right_counts() and @is_ordered(@stakes) and @are_joined_except(broken)
+}
+
+// The stakes are as they were, and so is the group of each company outside this one.
+pub spec fn Ledger.has_only_divided(self, was: Ledger, group: GroupId) -> Bool {
+  identical(@stakes, was.stakes)
+    and identical(@ids, was.ids)
+    and every company, home in was.homes { home == group or @homes.get(company) == home }
+}
+
+pub spec fn Ledger.are_members(self, members: [CompanyId], group: GroupId) -> Bool {
+  are_distinct(members)
+    and (every member in members { @homes.get(member) == group })
+    and every company, home in @homes {
+      home != group or any member in members { member == company }
+    }
 }
 
 // Whether one count has changed by this much, and no other has. A group has no count to itself.

@@ -58,28 +58,25 @@ fn summarize(summary: Summary) -> Text {
 
 // Returns what to print. The store is unlocked by then, so a slow reader holds up nobody.
 fn run(command: Command, cache: CacheSize) -> Text {
-  var books = Books()
   match command {
     :init(store) => {
       pager.create(store.path())
       ""
     }
-    :buy(store, a, b) => describe(
-      pager.change(store.path(), cache, (edit pages) => register.buy(edit books, edit pages, a, b))
-    )
-    :sell(store, a, b) => describe(
-      pager.change(store.path(), cache, (edit pages) => register.sell(edit books, edit pages, a, b))
-    )
+    :buy(store, a, b) => describe(pager.change(store.path(), cache, (edit pages) => {
+      var books = Books()
+      register.buy(edit books, edit pages, a, b)
+    }))
+    :sell(store, a, b) => describe(pager.change(store.path(), cache, (edit pages) => {
+      var books = Books()
+      register.sell(edit books, edit pages, a, b)
+    }))
     :apply(store, file) => {
       // Read it before locking the store, since it may come from another command on that store.
       input = io.reader_or_stdin(file?.path()).read_all()
-      summarize(
-        pager.change(
-          store.path(),
-          cache,
-          (edit pages) => batch.apply(edit books, edit pages, input),
-        )
-      )
+      summarize(pager.change(store.path(), cache, (edit pages) => {
+        batch.apply(edit pages, input)
+      }))
     }
     :group(store, company) =>
       pager.view(store.path(), cache, (edit pages) => reports.group_members(edit pages, company))

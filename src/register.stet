@@ -1,11 +1,15 @@
 // The changes that can be made to a register of companies. Call them inside `pager.change`.
+part proofs/register
+
 import ./books { Books }
 import ./division
 import ./fusion
 import ./groups
-import ./layout { CompanyId, stakes }
+import ./layout { CompanyId }
+import ./ledger { Ledger, is_before }
 import ./names { Name }
 import ./order
+import ./routes { Stake, holds, reaches }
 import ./storage/pager { Pager }
 
 pub type Refusal = already_held(Text, Text) | not_held(Text, Text) | unknown(Text)
@@ -52,6 +56,26 @@ pub fn sell(
   owner_name: Name,
   company_name: Name,
 ) -> Regrouping {
+  spec was = old books.ledger
+  spec stake = Stake { owner: was.id(owner_name), company: was.id(company_name) }
+  proved require if books.agrees { was.is_right() }
+  claim if succeeds and books.agrees { books.ledger.is_right() }
+
+  // Just that stake is gone, and the groups and counts are right for those that are left.
+  claim if succeeds and books.agrees {
+    is_permutation(books.ledger.stakes + [stake], was.stakes)
+      and books.ledger.has_right_groups()
+      and books.ledger.has_right_counts()
+  }
+
+  // No company leaves its group, unless the stake was inside that group.
+  claim if succeeds and books.agrees {
+    every other, group in was.homes {
+      books.ledger.homes.get(other) == group
+        or was.group(stake.owner) == group == was.group(stake.company)
+    }
+  }
+
   // A sale reexamines one group at most, and only if it found both companies in that group.
   claim division.reexamine.calls.size <= 1
   claim before division.reexamine(_, _, seller, sold) {
@@ -74,10 +98,15 @@ pub fn sell(
   }
 
   (source, target) = (books.group_of(edit pager, owner), books.group_of(edit pager, company))
-  if source != target {
-    books.uncount_stake(edit pager, source, target)
-    return :unchanged
+  books.uncount_stake(edit pager, source, target)
+  proof if books.agrees { sale_breaks_one_group(was, books.ledger, stake) }
+
+  pieces = if source == target {
+    division.reexamine(edit books, edit pager, owner, company)
+  } else {
+    none
   }
 
-  :divided(division.reexamine(edit books, edit pager, owner, company) else return :unchanged)
+  proof if books.agrees { ledger.groups_are_right(books.ledger) }
+  :divided(pieces else return :unchanged)
 }

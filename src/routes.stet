@@ -67,3 +67,33 @@ pub proof fn reach_is_transitive(stakes: [Stake], a: Int, b: Int, c: Int) {
     routes_join(stakes, first.companies, second.companies, a, b, c)
   }
 }
+
+// What's passed on by every stake is passed on to all that can be reached.
+pub proof fn carries_along(stakes: [Stake], from: Int, to: Int, is_kept: fn(Int) -> Bool) {
+  require reaches(stakes, from, to), is_kept(from)
+  require every stake in stakes {
+    if is_kept(stake.owner) { is_kept(stake.company) }
+  }
+
+  claim is_kept(to)
+  prove every route: Route {
+    if is_route(stakes, route.companies, from, to) { is_kept(to) }
+  } by {
+    prove every at in 0..route.companies.size { is_kept(route.companies[at]) }
+  }
+}
+
+// No reach is lost if each stake has a route to take its place.
+pub proof fn reach_survives(was: [Stake], now: [Stake], from: Int, to: Int) {
+  require reaches(was, from, to), every stake in was { reaches(now, stake.owner, stake.company) }
+  claim reaches(now, from, to)
+
+  reaches_itself(now, from)
+  prove every stake in was {
+    if reaches(now, from, stake.owner) { reaches(now, from, stake.company) }
+  } by {
+    reach_is_transitive(now, from, stake.owner, stake.company)
+  }
+
+  carries_along(was, from, to, company => reaches(now, from, company))
+}

@@ -1,0 +1,72 @@
+part of register
+
+proof fn one_stake_is_gone(was: [Stake], now: [Stake], sold: Stake) {
+  require holds(was, sold.owner, sold.company), now == routes.without_stake(was, sold)
+  claim is_permutation(now + [sold], was)
+  claim every stake in now { holds(was, stake.owner, stake.company) }
+  claim every stake in was { stake == sold or holds(now, stake.owner, stake.company) }
+}
+
+// A route between two members of a group never leaves it, so a sale elsewhere can't break it.
+proof fn route_avoids_sale(was: Ledger, left: [Stake], sold: Stake, a: Int, b: Int) {
+  require was.is_ordered(was.stakes), reaches(was.stakes, a, b), was.group(a) == was.group(b)
+  require every stake in was.stakes { stake == sold or holds(left, stake.owner, stake.company) }
+  require was.group(sold.owner) != was.group(a) or was.group(sold.company) != was.group(a)
+  claim reaches(left, a, b)
+
+  routes.reaches_itself(left, a)
+  prove every stake in left {
+    if reaches(left, a, stake.owner) { reaches(left, a, stake.company) }
+  } by {
+    routes.stake_reaches(left, stake.owner, stake.company)
+    routes.reach_is_transitive(left, a, stake.owner, stake.company)
+  }
+
+  routes.carries_along(was.stakes, a, b, company => {
+    if was.group(company) == was.group(a) {
+      reaches(left, a, company)
+    } else {
+      is_before(was.positions, was.group(a), was.group(company))
+    }
+  })
+}
+
+// A sale can only break the group that it's inside, and only if no other route takes its place.
+proof fn sale_breaks_one_group(was: Ledger, now: Ledger, sold: Stake) {
+  require was.is_right(), holds(was.stakes, sold.owner, sold.company)
+  require identical(now, Ledger {
+    ..was,
+    stakes: routes.without_stake(was.stakes, sold),
+    counts: now.counts,
+  })
+
+  require ledger.is_counted(was, now, was.group(sold.owner), was.group(sold.company), -1)
+  claim is_permutation(now.stakes + [sold], was.stakes)
+  claim now.is_right_except(was.group(sold.owner))
+  claim if was.group(sold.owner) != was.group(sold.company)
+      or reaches(now.stakes, sold.owner, sold.company) {
+    now.are_joined()
+  }
+
+  one_stake_is_gone(was.stakes, now.stakes, sold)
+  prove now.has_right_counts()
+  prove every stake in now.stakes { reaches(now.stakes, stake.owner, stake.company) } by {
+    routes.stake_reaches(now.stakes, stake.owner, stake.company)
+  }
+
+  has_detour = reaches(now.stakes, sold.owner, sold.company)
+  prove every a, group in was.homes {
+    every b, other in was.homes {
+      if group == other
+          and (has_detour or group != was.group(sold.owner) or group != was.group(sold.company)) {
+        reaches(now.stakes, a, b)
+      }
+    }
+  } by {
+    if has_detour {
+      routes.reach_survives(was.stakes, now.stakes, a, b)
+    } else {
+      route_avoids_sale(was, now.stakes, sold, a, b)
+    }
+  }
+}
