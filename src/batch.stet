@@ -1,6 +1,7 @@
 // A list of trades to make in one commit. Each line has `buy` or `sell`, an owner and a company,
 // with tabs between them.
 import ./books { Books }
+import ./ledger
 import ./names { Name, is_name }
 import ./register { Refusal }
 import ./storage/pager { Pager }
@@ -27,8 +28,10 @@ fn parse(line: [u8]) -> Trade {
   Trade { verb, owner, company }
 }
 
-fn Summary.make_trade(edit self, edit pager: Pager, trade: Trade) {
-  var books = Books()
+fn Summary.make_trade(edit self, edit books: Books, edit pager: Pager, trade: Trade) {
+  proved require if books.agrees { books.ledger.is_right() }
+  claim if succeeds and books.agrees { books.ledger.is_right() }
+
   regrouping = match trade.verb {
     :buy => register.buy(edit books, edit pager, trade.owner, trade.company)
     :sell => register.sell(edit books, edit pager, trade.owner, trade.company)
@@ -43,15 +46,23 @@ fn Summary.make_trade(edit self, edit pager: Pager, trade: Trade) {
 }
 
 // Makes the trades in order. It fails at the first bad line, which abandons the whole change.
-pub fn apply(edit pager: Pager, input: [u8]) -> Summary {
+pub fn apply(edit books: Books, edit pager: Pager, input: [u8]) -> Summary {
+  proved require if books.agrees { books.ledger.is_right() }
+  claim if succeeds and books.agrees {
+    books.ledger.is_right() and books.ledger.has_right_groups() and books.ledger.has_right_counts()
+  }
+
   var summary = Summary {}
   for at, line in (input.strip_prefix(byte_order_mark) else input).lines() {
+    invariant if books.agrees { books.ledger.is_right() }
+
     if line.is_empty() { continue }
     trade = parse(line) catch mistake { fail BadLine { number: at + 1, problem: mistake.message } }
-    summary.make_trade(edit pager, trade) catch Refusal(refusal) {
+    summary.make_trade(edit books, edit pager, trade) catch Refusal(refusal) {
       fail BadLine { number: at + 1, problem: refusal.message() }
     }
   }
 
+  proof if books.agrees { ledger.groups_are_right(books.ledger) }
   summary
 }

@@ -55,22 +55,22 @@ pub fn Books.find_company(edit self, edit pager: Pager, name: Name) -> CompanyId
 
 // Adds a company in a group of its own, which goes first in the order, or else last.
 pub fn Books.add_company(edit self, edit pager: Pager, name: Name, is_first: Bool) -> CompanyId {
+  claim if succeeds {
+    identical(@ledger, (old @ledger).with_company(name, result, @ledger.group(result)))
+  }
+
+  claim if succeeds and @agrees {
+    ledger.is_newcomer(old @ledger, @ledger, result, @ledger.group(result))
+  }
+
   company = names.add_company(edit pager, name)
   anchor = if is_first { none } else { order.last(edit pager) }
   group = groups.add_group_for(edit pager, company)
   order.insert(edit pager, anchor, group)
 
-  spec next = @ledger.with_next_positions()
-  @rely_on(proof_only(not @ledger.homes.has(company) and not @ledger.groups.has(group)))
-  @rely_on(proof_only(keeps_order(@ledger.positions, next.positions, [], [group])))
-  @ledger = proof_only(
-    Ledger {
-      ..next,
-      ids: next.ids.with_entry(name, company),
-      groups: next.groups.with_key(group),
-      homes: next.homes.with_entry(company, group),
-    }
-  )
+  spec next = @ledger.with_company(name, company, group)
+  @rely_on(proof_only(ledger.is_newcomer(@ledger, next, company, group)))
+  @ledger = proof_only(next)
   company
 }
 
@@ -78,6 +78,14 @@ pub fn Books.add_company(edit self, edit pager: Pager, name: Name, is_first: Boo
 
 // Returns false if the stake is held already.
 pub fn Books.add_stake(edit self, edit pager: Pager, owner: CompanyId, company: CompanyId) -> Bool {
+  claim if succeeds and @agrees { result != holds(old @ledger.stakes, owner, company) }
+  claim if succeeds and result {
+    identical(@ledger, Ledger {
+      ..old @ledger,
+      stakes: old @ledger.stakes + [Stake { owner, company }],
+    })
+  }
+
   is_held = stakes.find(edit pager, owner, company) is not none
   @rely_on(proof_only(is_held == holds(@ledger.stakes, owner, company)))
   if is_held { return false }
@@ -220,6 +228,10 @@ pub fn Books.add_group(edit self, edit pager: Pager) -> GroupId {
 }
 
 pub fn Books.remove_group(edit self, edit pager: Pager, group: GroupId) {
+  claim if succeeds {
+    identical(@ledger, Ledger { ..old @ledger, groups: (old @ledger).groups.without(group) })
+  }
+
   groups.remove_group(edit pager, group)
   @ledger = proof_only(Ledger { ..@ledger, groups: @ledger.groups.without(group) })
 }
@@ -227,6 +239,11 @@ pub fn Books.remove_group(edit self, edit pager: Pager, group: GroupId) {
 // ## The order of the groups
 
 pub fn Books.position(edit self, edit pager: Pager, group: GroupId) -> Int {
+  claim @has_only_read(old self)
+  claim if succeeds and @agrees and @ledger.positions.has(group) {
+    result == @ledger.position(group)
+  }
+
   position = order.position(edit pager, group)
   @rely_on(proof_only(not @ledger.positions.has(group) or position == @ledger.position(group)))
   position
@@ -302,26 +319,37 @@ pub fn Books.first_link(
   group: GroupId,
   is_forward: Bool,
 ) -> LinkCursor? {
+  claim @has_only_read(old self)
+  claim if succeeds and result is some(link) {
+    link.group == group and link.is_forward == is_forward and link.passed.size == 0
+  }
+
+  claim if succeeds and @agrees and result is none { @ledger.links_only_to(group, [], is_forward) }
+
   first = links.direction(is_forward).chain.first.link(edit pager, group)
-  @rely_on(
-    proof_only(
-      first is not none or every other: GroupId { not @ledger.has_link(group, other, is_forward) }
-    )
-  )
+  @rely_on(proof_only(first is not none or @ledger.links_only_to(group, [], is_forward)))
   LinkCursor { id: try first, is_forward, group, passed: proof_only([]) }
 }
 
 // Returns the group that the link leads to, and the next link.
 pub fn Books.follow_link(edit self, edit pager: Pager, link: LinkCursor) -> (GroupId, LinkCursor?) {
+  claim @has_only_read(old self)
+  claim if succeeds and @agrees { @ledger.has_link(link.group, result.0, link.is_forward) }
+  claim if succeeds and result.1 is some(next) {
+    next.group == link.group
+      and next.is_forward == link.is_forward
+      and next.passed == link.passed + [result.0]
+  }
+
+  claim if succeeds and @agrees and result.1 is none {
+    @ledger.links_only_to(link.group, link.passed + [result.0], link.is_forward)
+  }
+
   (far, next) = links.direction(link.is_forward).follow(edit pager, link.id)
   spec passed = link.passed + [far]
   @rely_on(proof_only(@ledger.has_link(link.group, far, link.is_forward)))
   @rely_on(
-    proof_only(
-      next is not none or every other: GroupId {
-        if @ledger.has_link(link.group, other, link.is_forward) { passed.has(other) }
-      }
-    )
+    proof_only(next is not none or @ledger.links_only_to(link.group, passed, link.is_forward))
   )
   (far, LinkCursor { ..link, id: next else return (far, none), passed: proof_only(passed) })
 }

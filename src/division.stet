@@ -8,7 +8,7 @@ import ./layout { CompanyId, GroupId }
 import ./ledger { Ledger, are_distinct, is_reordered }
 import ./moves { move_company }
 import ./pieces { Holdings, Pieces }
-import ./routes { Stake, holds, reach_is_transitive, reaches }
+import ./routes { Stake, holds, is_joined, joins_through, reach_is_transitive, reaches }
 import ./storage/pager { Pager }
 
 // A breadth-first search that follows one stake at a time.

@@ -1,53 +1,17 @@
 // Fuses the groups on any loop that a new stake closes.
 //
 // The groups are kept in an order with every owner before the groups that it holds stakes in. A
-// stake that agrees with the order can't close a loop. For one that doesn't, we search the graph of
-// groups from both of its ends, and only until the searches pass each other in the order (Haeupler
-// et al., "Incremental cycle detection, topological ordering, and strong component maintenance").
-// They take one link each in turn, so neither pays for a huge group that the other doesn't reach.
-import graph
-import ./books { Books, LinkCursor }
+// stake that agrees with the order can't close a loop, so only one that doesn't needs a search.
+part proofs/fusion
+
+import ./books { Books }
 import ./groups
-import ./layout { GroupId, links }
+import ./layout { CompanyId, GroupId }
+import ./ledger { Ledger, are_distinct, is_before, is_reordered }
+import ./loop_search { Findings, are_links, goes_against }
 import ./moves { move_company }
+import ./routes { Stake, holds, is_joined, leads_to, reaches }
 import ./storage/pager { Pager }
-
-// The position of a group that a search has met, and the next of its links to follow.
-data Lead { position: Int, link: LinkCursor }
-
-type Search {
-  is_forward: Bool,
-  met: Map<GroupId, Int> = Map(),  // with each one's position
-  leads: Heap<Lead> = Heap(),
-  followed: List<(GroupId, GroupId)> = [],  // each link's source and target
-}
-
-// A forward search goes on from its earliest lead, and a backward one from its latest.
-fn comes_first(is_forward: Bool, a: Lead, b: Lead) -> Bool {
-  if is_forward { a.position < b.position } else { a.position > b.position }
-}
-
-fn Search.meet(edit self, edit books: Books, edit pager: Pager, group: GroupId) {
-  if @met.has(group) { return }
-  position = books.position(edit pager, group)
-  @met[group] = position
-  link = books.first_link(edit pager, group, @is_forward) else return
-  @add_lead(Lead { position, link })
-}
-
-fn Search.add_lead(edit self, lead: Lead) {
-  is_forward = @is_forward
-  @leads.push(lead, (a, b) => comes_first(is_forward, a, b))
-}
-
-fn Search.follow_one_link(edit self, edit books: Books, edit pager: Pager) {
-  is_forward = @is_forward
-  lead = @leads.pop((a, b) => comes_first(is_forward, a, b)) else panic("the search has a lead")
-  (found, next) = books.follow_link(edit pager, lead.link)
-  if next is some(link) { @add_lead(Lead { ..lead, link }) }
-  @followed.push(if is_forward { (lead.link.group, found) } else { (found, lead.link.group) })
-  @meet(edit books, edit pager, found)
-}
 
 // The groups that have to move, in their new order, which is these three lists one after another.
 // They go where the pivot is now, and it's one of them.
@@ -58,44 +22,82 @@ data Plan {
   below: List<GroupId>,    // those that the stake only leads to
 }
 
-fn plan(edit books: Books, edit pager: Pager, source: GroupId, target: GroupId) -> Plan {
-  var down = Search { is_forward: true }, up = Search { is_forward: false }
-  down.meet(edit books, edit pager, target)
-  up.meet(edit books, edit pager, source)
-  while down.leads.peek() is some(a) and up.leads.peek() is some(b) and a.position < b.position {
-    down.follow_one_link(edit books, edit pager)
-    up.follow_one_link(edit books, edit pager)
+fn make_plan(
+  findings: Findings,
+  source: GroupId,
+  target: GroupId,
+  ledger: ProofOnly<Ledger>,
+) -> Plan {
+  claim if findings.are_complete(ledger, source, target) and has_new_link(ledger, source, target) {
+    result.is_right(ledger)
   }
 
-  // Every link has been followed out of the groups that `down` met before the pivot, and into those
-  // that `up` met after it. So every path from the target to the source has been followed in full.
-  (pivot, pivot_position) = match down.leads.peek() {
-    some(lead) if lead.position < up.met[source] => (lead.link.group, lead.position)
-    else => (source, up.met[source])
-  }
-
-  var moving = down.met
-  moving.retain((_, position) => position <= pivot_position)
-  for group, position in up.met {
-    if position >= pivot_position { moving[group] = position }
-  }
-
-  followed = down.followed + up.followed
-  is_below = reached(target, followed)
-  is_above = reached(source, followed.map(((from, to)) => (to, from)))
-  in_order = moving.keys().sorted_by(group => moving[group])
-  Plan {
-    pivot,
+  is_below = reached(findings.followed, target, is_forward: true)
+  is_above = reached(findings.followed, source, is_forward: false)
+  in_order = findings.moving.keys().sorted_by(group => findings.moving[group])
+  plan = Plan {
+    pivot: findings.pivot,
     above: in_order.filter(group => not is_below.has(group)),
     on_loop: in_order.filter(group => is_below.has(group) and is_above.has(group)),
-    below: in_order.filter(group => not is_above.has(group)),
+    below: in_order.filter(group => is_below.has(group) and not is_above.has(group)),
   }
+
+  proof if findings.are_complete(ledger, source, target) and has_new_link(ledger, source, target) {
+    prove plan.sorts_out(findings, is_above, is_below)
+    prove is_rising(ledger, in_order)
+    plan_keeps_links(plan, findings, is_above, is_below, ledger, source, target)
+    loop_is_joined(ledger, findings.followed, plan.on_loop, source, target)
+  }
+
+  plan
 }
 
-fn reached(start: GroupId, steps: [(GroupId, GroupId)]) -> Set<GroupId> {
-  var targets = Map<GroupId, List<GroupId>>()
-  for (from, to) in steps { targets.get_or_insert(from, []).push(to) }
-  graph.reachable([start], group => copy (targets.get(group) else []))
+fn reached(links: [Stake], start: GroupId, is_forward: Bool) -> Set<Size> {
+  claim result.has(start) and is_closed(result, links, is_forward)
+  claim every group in result { is_joined(links, start, group, is_forward) }
+
+  targets = targets_of(links, is_forward)
+  var met = Set<Size>(), waiting: List<Size> = [start]
+  proof routes.reaches_itself(links, start)
+  while waiting.pop() is some(near) {
+    invariant every group in met { is_joined(links, start, group, is_forward) }
+    invariant every group in waiting { is_joined(links, start, group, is_forward) }
+    invariant met.has(start) or waiting.has(start)
+    invariant every link in links {
+      if met.has(link.ends(is_forward).0) {
+        met.has(link.ends(is_forward).1) or waiting.has(link.ends(is_forward).1)
+      }
+    }
+
+    if met.has(near) { continue }
+    met.add(near)
+    next = targets.get(near) else continue
+    prove every far in next { is_joined(links, start, far, is_forward) } by {
+      routes.joins_through(links, start, near, far, is_forward)
+    }
+
+    waiting.extend(next)
+  }
+
+  met
+}
+
+fn targets_of(links: [Stake], is_forward: Bool) -> Map<Size, List<Size>> {
+  claim every near, targets in result {
+    every far in targets { leads_to(links, near, far, is_forward) }
+  }
+
+  claim every link in links {
+    result.get(link.ends(is_forward).0) is some(targets) and targets.has(link.ends(is_forward).1)
+  }
+
+  var targets = Map<Size, List<Size>>()
+  for link in links {
+    (near, far) = link.ends(is_forward)
+    targets.get_or_insert(near, []).push(far)
+  }
+
+  targets
 }
 
 // Restores the groups and their order after a stake has been counted from `source` to `target`.
@@ -106,29 +108,85 @@ pub fn absorb_stake(
   source: GroupId,
   target: GroupId,
 ) -> Size? {
-  if books.position(edit pager, source) <= books.position(edit pager, target) { return none }
+  spec was = old books.ledger
+  proved require if books.agrees { was.is_right_but_for_order(source, target) }
+  claim if succeeds and books.agrees { old books.agrees }
+  claim if succeeds {
+    identical(books.ledger.stakes, was.stakes) and identical(books.ledger.ids, was.ids)
+  }
 
-  Plan { pivot, above, on_loop, below } = plan(edit books, edit pager, source, target)
-  moving = above + on_loop + below
-  sizes = on_loop.map(group => groups.size_of(edit pager, group))
-  at = sizes.find_max_by(size => size) else {
-    books.reorder(edit pager, pivot, moving, moving)
+  claim if succeeds and books.agrees { books.ledger.is_right() }
+
+  if source == target or books.position(edit pager, source) < books.position(edit pager, target) {
     return none
   }
 
-  books.reorder(edit pager, pivot, moving, above + [on_loop[at]] + below)
-  fuse(edit books, edit pager, on_loop, on_loop[at])
-  on_loop.size
+  proof if books.agrees { link_is_new(was, source, target) }
+  findings = loop_search.search(edit books, edit pager, source, target)
+  plan = make_plan(findings, source, target, books.ledger)
+
+  // The largest group on the loop takes in the others, so that its members needn't move.
+  sizes = plan.on_loop.map(group => groups.size_of(edit pager, group))
+  largest = sizes.find_max_by(size => size).map(at => plan.on_loop[at])
+  books.reorder(
+    edit pager,
+    plan.pivot,
+    plan.above + plan.on_loop + plan.below,
+    plan.placed(largest),
+  )
+  spec reordered = books.ledger
+  if largest is some(survivor) { fuse(edit books, edit pager, plan.on_loop, survivor) }
+  proof if books.agrees { fusion_is_right(was, reordered, books.ledger, plan, largest) }
+  if largest is none { none } else { plan.on_loop.size }
 }
 
-// Moves the members of the smaller groups into the largest.
-fn fuse(edit books: Books, edit pager: Pager, parts: [GroupId], largest: GroupId) {
-  for group in parts {
-    if group == largest { continue }
-    for company in books.members_of(edit pager, group) {
-      move_company(edit books, edit pager, company, largest)
+fn Plan.placed(self, survivor: GroupId?) -> List<GroupId> {
+  claim result == @new_order(survivor)
+
+  if survivor is some(group) { @above + [group] + @below } else { @above + @below }
+}
+
+fn fuse(edit books: Books, edit pager: Pager, parts: [GroupId], survivor: GroupId) {
+  spec was = old books.ledger
+  proved require if books.agrees { was.has_right_counts() }
+  claim if succeeds { has_only_regrouped(books, old books) }
+  claim if succeeds and books.agrees { are_fused(was, books.ledger, parts, survivor) }
+
+  for at, group in parts {
+    invariant has_only_regrouped(books, old books)
+    invariant if books.agrees { are_fused(was, books.ledger, parts[..at], survivor) }
+
+    if group == survivor { continue }
+    move_members(edit books, edit pager, group, survivor)
+    books.remove_group(edit pager, group)
+  }
+}
+
+fn move_members(edit books: Books, edit pager: Pager, from: GroupId, to: GroupId) {
+  spec was = old books.ledger
+  proved require if books.agrees { was.has_right_counts() }
+  claim if succeeds { books.has_only_moved(old books) }
+  claim if succeeds and books.agrees {
+    books.ledger.has_right_counts() and every company: Int {
+      books.ledger.homes.get(company)
+        == if was.homes.get(company) == from { some(to) } else { was.homes.get(company) }
+    }
+  }
+
+  members = books.members_of(edit pager, from)
+  for at, member in members {
+    invariant books.has_only_moved(old books)
+    invariant if books.agrees {
+      books.ledger.has_right_counts() and was.are_members(members, from)
     }
 
-    books.remove_group(edit pager, group)
+    invariant every done in 0..at { books.ledger.homes.get(members[done]) == to }
+    invariant if books.agrees {
+      every company: Int {
+        was.homes.get(company) == from or books.ledger.homes.get(company) == was.homes.get(company)
+      }
+    }
+
+    move_company(edit books, edit pager, member, to)
   }
 }

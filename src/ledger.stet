@@ -52,11 +52,12 @@ pub spec fn Ledger.has_right_groups(self) -> Bool {
   }
 }
 
-// Nothing refers to a company or a group that isn't there.
+// Nothing refers to a company or a group that isn't there, and no two groups share a position.
 pub spec fn Ledger.is_whole(self) -> Bool {
   (every _, company in @ids { @homes.has(company) })
     and (every stake in @stakes { @homes.has(stake.owner) and @homes.has(stake.company) })
     and (every _, group in @homes { @positions.has(group) })
+    and has_no_ties(@positions)
     and every group, _ in @positions { @groups.has(group) }
 }
 
@@ -84,6 +85,20 @@ pub spec fn Ledger.is_right(self) -> Bool { @is_right_except(none) }
 
 pub spec fn Ledger.is_right_except(self, broken: GroupId?) -> Bool {
   @is_whole() and @has_right_counts() and @is_ordered(@stakes) and @are_joined_except(broken)
+}
+
+// All is right, except that the stakes from `source` to `target` may go against the order.
+pub spec fn Ledger.is_right_but_for_order(self, source: GroupId, target: GroupId) -> Bool {
+  @is_whole()
+    and @has_right_counts()
+    and @are_joined()
+    and @positions.has(source)
+    and @positions.has(target)
+    and (source == target or @count(source, target) > 0)
+    and every stake in @stakes {
+      (from, to) = (@group(stake.owner), @group(stake.company))
+      from == to or is_before(@positions, from, to) or (from == source and to == target)
+    }
 }
 
 // The stakes are as they were, and so is the group of each company outside this one.
@@ -122,6 +137,12 @@ pub spec fn Ledger.has_link(self, near: GroupId, far: GroupId, is_forward: Bool)
   if is_forward { @count(near, far) > 0 } else { @count(far, near) > 0 }
 }
 
+pub spec fn Ledger.links_only_to(self, near: GroupId, listed: [GroupId], is_forward: Bool) -> Bool {
+  every far: GroupId {
+    if @has_link(near, far, is_forward) { listed.has(far) }
+  }
+}
+
 // The companies that this one holds stakes in, or going backward, its owners.
 pub spec fn neighbors_in(stakes: [Stake], company: Int, is_forward: Bool) -> [Int] {
   stakes
@@ -132,6 +153,21 @@ pub spec fn neighbors_in(stakes: [Stake], company: Int, is_forward: Bool) -> [In
 pub spec fn Ledger.with_next_positions(self) -> Ledger {
   positions = @later_positions.first() else return self
   Ledger { ..self, positions, later_positions: @later_positions[1..] }
+}
+
+pub spec fn Ledger.with_company(self, name: Str, company: CompanyId, group: GroupId) -> Ledger {
+  Ledger {
+    ..@with_next_positions(),
+    ids: @ids.with_entry(name, company),
+    groups: @groups.with_key(group),
+    homes: @homes.with_entry(company, group),
+  }
+}
+
+pub spec fn is_newcomer(was: Ledger, now: Ledger, company: CompanyId, group: GroupId) -> Bool {
+  not was.homes.has(company)
+    and not was.groups.has(group)
+    and keeps_order(was.positions, now.positions, [], [group])
 }
 
 pub spec fn are_distinct(ids: [u32]) -> Bool {
@@ -150,6 +186,7 @@ pub spec fn keeps_order(
   (every group: GroupId {
     now.has(group) == (placed.has(group) or (was.has(group) and not leaving.has(group)))
   })
+    and has_no_ties(now)
     and every a, a_position in was {
       every b, b_position in was {
         if a_position < b_position and not leaving.has(a) and not leaving.has(b) {
@@ -157,6 +194,13 @@ pub spec fn keeps_order(
         }
       }
     }
+}
+
+pub spec fn has_no_ties(positions: Positions) -> Bool {
+  opaque
+  every a, position in positions {
+    every b, other in positions { a == b or position != other }
+  }
 }
 
 pub spec fn is_before(positions: Positions, a: GroupId, b: GroupId) -> Bool {

@@ -75,7 +75,8 @@ fn run(command: Command, cache: CacheSize) -> Text {
       // Read it before locking the store, since it may come from another command on that store.
       input = io.reader_or_stdin(file?.path()).read_all()
       summarize(pager.change(store.path(), cache, (edit pages) => {
-        batch.apply(edit pages, input)
+        var books = Books()
+        batch.apply(edit books, edit pages, input)
       }))
     }
     :group(store, company) =>

@@ -28,7 +28,23 @@ pub type Regrouping = unchanged | fused(Size) | divided(Size)
 // A new owner goes first in the order, and any other new company last, so that its first stake
 // needs no search.
 fn find_or_add(edit books: Books, edit pager: Pager, name: Name, is_owner: Bool) -> CompanyId {
-  books.find_company(edit pager, name) else books.add_company(edit pager, name, is_first: is_owner)
+  spec was = old books.ledger
+  proved require if books.agrees { was.is_right() }
+  claim if succeeds and books.agrees {
+    old books.agrees
+      and books.ledger.is_right()
+      and identical(books.ledger.stakes, was.stakes)
+      and books.ledger.ids.get(name) == result
+      and every other, id in was.ids { books.ledger.ids.get(other) == id }
+  }
+
+  if books.find_company(edit pager, name) is some(company) { return company }
+  company = books.add_company(edit pager, name, is_first: is_owner)
+  proof if books.agrees {
+    newcomer_breaks_nothing(was, name, company, books.ledger.group(company))
+  }
+
+  company
 }
 
 // Records a stake, and adds either company if it's new.
@@ -38,15 +54,34 @@ pub fn buy(
   owner_name: Name,
   company_name: Name,
 ) -> Regrouping {
+  spec was = old books.ledger
+  proved require if books.agrees { was.is_right() }
+  claim if succeeds and books.agrees { books.ledger.is_right() }
+
+  // Just that stake is added, and the groups and counts are right for the stakes as they now are.
+  claim if succeeds and books.agrees {
+    now = books.ledger
+    now.stakes == was.stakes + [Stake { owner: now.id(owner_name), company: now.id(company_name) }]
+      and now.has_right_groups()
+      and now.has_right_counts()
+  }
+
   owner = find_or_add(edit books, edit pager, owner_name, is_owner: true)
   company = find_or_add(edit books, edit pager, company_name, is_owner: false)
+  spec start = books.ledger
   if not books.add_stake(edit pager, owner, company) {
     fail Refusal.already_held(owner_name, company_name)
   }
 
   (source, target) = (books.group_of(edit pager, owner), books.group_of(edit pager, company))
   books.count_stake(edit pager, source, target)
-  :fused(fusion.absorb_stake(edit books, edit pager, source, target) else return :unchanged)
+  proof if books.agrees {
+    purchase_breaks_only_order(start, books.ledger, Stake { owner, company })
+  }
+
+  parts = fusion.absorb_stake(edit books, edit pager, source, target)
+  proof if books.agrees { ledger.groups_are_right(books.ledger) }
+  :fused(parts else return :unchanged)
 }
 
 // Removes a stake. Both companies stay in the register.

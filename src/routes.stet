@@ -29,6 +29,14 @@ pub fn Stake.ends(self, is_forward: Bool) -> (Size, Size) {
   if is_forward { (@owner, @company) } else { (@company, @owner) }
 }
 
+pub spec fn leads_to(stakes: [Stake], near: Int, far: Int, is_forward: Bool) -> Bool {
+  if is_forward { holds(stakes, near, far) } else { holds(stakes, far, near) }
+}
+
+pub spec fn is_joined(stakes: [Stake], start: Int, company: Int, is_forward: Bool) -> Bool {
+  if is_forward { reaches(stakes, start, company) } else { reaches(stakes, company, start) }
+}
+
 pub proof fn route_shows_reach(stakes: [Stake], route: Route, from: Int, to: Int) {
   require is_route(stakes, route.companies, from, to)
   claim reaches(stakes, from, to)
@@ -65,6 +73,20 @@ pub proof fn reach_is_transitive(stakes: [Stake], a: Int, b: Int, c: Int) {
     }
   } by {
     routes_join(stakes, first.companies, second.companies, a, b, c)
+  }
+}
+
+pub proof fn joins_through(stakes: [Stake], start: Int, near: Int, far: Int, is_forward: Bool) {
+  require is_joined(stakes, start, near, is_forward)
+  require leads_to(stakes, near, far, is_forward)
+  claim is_joined(stakes, start, far, is_forward)
+
+  if is_forward {
+    stake_reaches(stakes, near, far)
+    reach_is_transitive(stakes, start, near, far)
+  } else {
+    stake_reaches(stakes, far, near)
+    reach_is_transitive(stakes, far, near, start)
   }
 }
 

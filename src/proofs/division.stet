@@ -1,28 +1,10 @@
 part of division
 
-spec fn is_joined(stakes: [Stake], start: Int, company: Int, is_forward: Bool) -> Bool {
-  if is_forward { reaches(stakes, start, company) } else { reaches(stakes, company, start) }
-}
-
 // All that it has met is in its group, and joined to its start.
 spec fn Search.is_valid(self, ledger: Ledger) -> Bool {
   (every company in @met {
     ledger.group(company) == @group and is_joined(ledger.stakes, @start, company, @is_forward)
   }) and every lead in @leads.items() { lead.is_forward == @is_forward and @met.has(lead.company) }
-}
-
-proof fn joins_through(stakes: [Stake], start: Int, near: Int, far: Int, is_forward: Bool) {
-  require is_joined(stakes, start, near, is_forward)
-  require if is_forward { holds(stakes, near, far) } else { holds(stakes, far, near) }
-  claim is_joined(stakes, start, far, is_forward)
-
-  if is_forward {
-    routes.stake_reaches(stakes, near, far)
-    reach_is_transitive(stakes, start, near, far)
-  } else {
-    routes.stake_reaches(stakes, far, near)
-    reach_is_transitive(stakes, far, near, start)
-  }
 }
 
 proof fn searches_meet(stakes: [Stake], from: Int, to: Int) {

@@ -34,3 +34,20 @@ pub proof fn groups_are_right(ledger: Ledger) {
     no_route_leads_back(ledger, b, a)
   }
 }
+
+pub proof fn links_are_stakes(ledger: Ledger) {
+  require ledger.has_right_counts()
+  claim every source: GroupId {
+    every target: GroupId {
+      (ledger.count(source, target) > 0)
+        == (source != target and any stake in ledger.stakes {
+          ledger.group(stake.owner) == source and ledger.group(stake.company) == target
+        })
+    }
+  }
+
+  claim every stake in ledger.stakes {
+    ledger.group(stake.owner) == ledger.group(stake.company)
+      or ledger.count(ledger.group(stake.owner), ledger.group(stake.company)) > 0
+  }
+}

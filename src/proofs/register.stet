@@ -1,5 +1,46 @@
 part of register
 
+proof fn newcomer_breaks_nothing(
+  was: Ledger,
+  name: Str,
+  company: CompanyId,
+  group: layout.GroupId,
+) {
+  spec now = was.with_company(name, company, group)
+
+  require was.is_right(), ledger.is_newcomer(was, now, company, group)
+
+  claim now.is_right()
+
+  prove every stake in was.stakes {
+    now.group(stake.owner) == was.group(stake.owner)
+      and now.group(stake.company) == was.group(stake.company)
+  }
+
+  prove now.has_right_counts()
+  routes.reaches_itself(was.stakes, company)
+}
+
+proof fn purchase_breaks_only_order(was: Ledger, now: Ledger, bought: Stake) {
+  require was.is_right(), was.homes.has(bought.owner), was.homes.has(bought.company)
+  require identical(now, Ledger { ..was, stakes: was.stakes + [bought], counts: now.counts })
+  require ledger.is_counted(was, now, was.group(bought.owner), was.group(bought.company), 1)
+  claim now.is_right_but_for_order(was.group(bought.owner), was.group(bought.company))
+
+  prove now.has_right_counts()
+  prove every stake in was.stakes { reaches(now.stakes, stake.owner, stake.company) } by {
+    routes.stake_reaches(now.stakes, stake.owner, stake.company)
+  }
+
+  prove every a, group in was.homes {
+    every b, other in was.homes {
+      if group == other { reaches(now.stakes, a, b) }
+    }
+  } by {
+    routes.reach_survives(was.stakes, now.stakes, a, b)
+  }
+}
+
 proof fn one_stake_is_gone(was: [Stake], now: [Stake], sold: Stake) {
   require holds(was, sold.owner, sold.company), now == routes.without_stake(was, sold)
   claim is_permutation(now + [sold], was)

@@ -1,0 +1,115 @@
+part of loop_search
+
+spec fn is_in_order(leads: Heap<Lead>, is_forward: Bool) -> Bool {
+  opaque
+  is_heap(leads.items(), (a, b) => comes_first(is_forward, a, b))
+}
+
+spec fn Search.is_ahead(self, ledger: Ledger, group: GroupId) -> Bool {
+  ledger.positions.has(group)
+    and not is_short_of(@is_forward, ledger.position(group), ledger.position(@start))
+}
+
+spec fn is_short_of(is_forward: Bool, position: Int, limit: Int) -> Bool {
+  if is_forward { position < limit } else { position > limit }
+}
+
+spec fn Search.has_followed(self, near: GroupId, far: GroupId) -> Bool {
+  @met.has(far) and leads_to(@followed, near, far, @is_forward)
+}
+
+// All that it has noted is true.
+spec fn Search.is_sound(self, ledger: Ledger) -> Bool {
+  is_in_order(@leads, @is_forward)
+    and are_links(ledger, @followed)
+    and (every group, position in @met {
+      @is_ahead(ledger, group) and position == ledger.position(group)
+    })
+    and every lead in @leads.items() {
+      lead.link.is_forward == @is_forward
+        and @met.get(lead.link.group) == lead.position
+        and every far in lead.link.passed { @has_followed(lead.link.group, far) }
+    }
+}
+
+spec fn Search.has_finished(self, ledger: Ledger, group: GroupId) -> Bool {
+  every far: GroupId {
+    if ledger.has_link(group, far, @is_forward) { @has_followed(group, far) }
+  }
+}
+
+// It has followed all of a group's links, or will come back to it.
+spec fn Search.covers(self, ledger: Ledger, group: GroupId) -> Bool {
+  @has_finished(ledger, group) or any lead in @leads.items() { lead.link.group == group }
+}
+
+// No link leads back, except to its start.
+spec fn leads_onward(ledger: Ledger, start: GroupId, is_forward: Bool) -> Bool {
+  every near: GroupId {
+    every far: GroupId {
+      if ledger.has_link(near, far, is_forward) {
+        far == start
+          or (ledger.positions.has(far)
+            and is_short_of(is_forward, ledger.position(near), ledger.position(far)))
+      }
+    }
+  }
+}
+
+spec fn Search.is_valid(self, ledger: Ledger) -> Bool {
+  leads_onward(ledger, @start, @is_forward)
+    and @is_sound(ledger)
+    and @met.has(@start)
+    and every group, _ in @met { @covers(ledger, group) }
+}
+
+spec fn Search.has_finished_short_of(self, ledger: Ledger, limit: Int) -> Bool {
+  every group, position in @met {
+    if is_short_of(@is_forward, position, limit) { @has_finished(ledger, group) }
+  }
+}
+
+proof fn finishes_short_of_leads(side: Search, ledger: Ledger, limit: Int) {
+  require side.is_valid(ledger)
+  require if side.leads.items().first() is some(lead) {
+    not is_short_of(side.is_forward, lead.position, limit)
+  }
+
+  claim side.has_finished_short_of(ledger, limit)
+
+  unfold is_in_order(side.leads, side.is_forward)
+  heap_root_is_minimum(side.leads.items(), (a, b) => comes_first(side.is_forward, a, b))
+  prove every lead in side.leads.items() { not is_short_of(side.is_forward, lead.position, limit) }
+}
+
+spec fn are_on_wrong_side(
+  moving: Map<GroupId, Int>,
+  below: Map<GroupId, Int>,
+  above: Map<GroupId, Int>,
+  pivot_position: Int,
+) -> Bool {
+  (every group, position in below { position > pivot_position or moving.has(group) })
+    and (every group, position in above { position < pivot_position or moving.has(group) })
+    and every group, position in moving {
+      (below.get(group) == position and position <= pivot_position)
+        or (above.get(group) == position and position >= pivot_position)
+    }
+}
+
+proof fn findings_are_complete(
+  findings: Findings,
+  down: Search,
+  up: Search,
+  ledger: Ledger,
+  pivot_position: Int,
+) {
+  require down.is_forward, down.is_sound(ledger), down.has_finished_short_of(ledger, pivot_position)
+  require not up.is_forward, up.is_sound(ledger), up.has_finished_short_of(ledger, pivot_position)
+  require down.met.has(down.start), up.met.has(up.start)
+  require ledger.position(down.start) <= pivot_position <= ledger.position(up.start)
+  require down.met.get(findings.pivot) == pivot_position
+    or up.met.get(findings.pivot) == pivot_position
+  require are_on_wrong_side(findings.moving, down.met, up.met, pivot_position)
+  require findings.followed == down.followed + up.followed
+  claim findings.are_complete(ledger, up.start, down.start)
+}
