@@ -111,6 +111,15 @@ pub fn sell(
     }
   }
 
+  // It follows no stakes but those of the companies in the seller's group.
+  claim before Books.follow_stake(now, _, lead) {
+    if now.agrees { was.group(lead.company) == was.group(stake.owner) }
+  }
+
+  claim before Books.neighbors(now, _, member, _) {
+    if now.agrees { was.group(member) == was.group(stake.owner) }
+  }
+
   // A sale reexamines one group at most, and only if it found both companies in that group.
   claim division.reexamine.calls.size <= 1
   claim before division.reexamine(_, _, seller, sold) {

@@ -106,3 +106,29 @@ test "a larger register agrees with the model" (seed: u64) {
     }
   })
 }
+
+// Breaks a circle of two that has a chain of owners above it and a chain of holdings below.
+fn page_reads_of_sale(chain_length: Int) -> Int {
+  store: Path = "chains-{chain_length}"
+  pager.create(store)
+  var books = Books()
+  pager.change(store, 100, (edit pages) => {
+    _ = buy(edit books, edit pages, "up0", "down0")
+    _ = buy(edit books, edit pages, "down0", "up0")
+    for at in 0..chain_length {
+      _ = buy(edit books, edit pages, "up{at + 1}", "up{at}")
+      _ = buy(edit books, edit pages, "down{at}", "down{at + 1}")
+    }
+  })
+
+  // With a cache of one page, each step of a search has to read from the disk.
+  pager.change(store, 1, (edit pages) => {
+    reads = Disk.read_at.calls.size
+    expect sell(edit books, edit pages, "down0", "up0") == :divided(2)
+    Disk.read_at.calls.size - reads
+  })
+}
+
+test "a sale's search doesn't leave its group" {
+  expect page_reads_of_sale(300) < 2 * page_reads_of_sale(1)
+}
