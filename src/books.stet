@@ -2,7 +2,9 @@
 //
 // This is where the proofs of trades stop. A write is also made in the ledger, and a read is
 // compared with it. `agrees` stays true for as long as the records give back what was put in them,
-// which is only tested, and every claim about trades has it as a condition.
+// which is only tested, and every claim about trades has it as a condition. So that a misuse
+// of the records can't excuse itself by making them disagree, the calls that could tangle their
+// lists have a `proved require`.
 import ./groups
 import ./layout { CompanyId, GroupId, link_count, links, stakes }
 import ./ledger { Ledger, is_reordered, keeps_order, neighbors_in }
@@ -55,6 +57,7 @@ pub fn Books.find_company(edit self, edit pager: Pager, name: Name) -> CompanyId
 
 // Adds a company in a group of its own, which goes first in the order, or else last.
 pub fn Books.add_company(edit self, edit pager: Pager, name: Name, is_first: Bool) -> CompanyId {
+  proved require if @agrees { not @ledger.ids.has(name) }
   claim if succeeds {
     identical(@ledger, (old @ledger).with_company(name, result, @ledger.group(result)))
   }
@@ -78,6 +81,7 @@ pub fn Books.add_company(edit self, edit pager: Pager, name: Name, is_first: Boo
 
 // Returns false if the stake is held already.
 pub fn Books.add_stake(edit self, edit pager: Pager, owner: CompanyId, company: CompanyId) -> Bool {
+  proved require if @agrees { @ledger.homes.has(owner) and @ledger.homes.has(company) }
   claim if succeeds and @agrees { result != holds(old @ledger.stakes, owner, company) }
   claim if succeeds and result {
     identical(@ledger, Ledger {
@@ -228,6 +232,7 @@ pub fn Books.add_group(edit self, edit pager: Pager) -> GroupId {
 }
 
 pub fn Books.remove_group(edit self, edit pager: Pager, group: GroupId) {
+  proved require if @agrees { @ledger.is_unused(group) }
   claim if succeeds {
     identical(@ledger, Ledger { ..old @ledger, groups: (old @ledger).groups.without(group) })
   }
@@ -257,6 +262,7 @@ pub fn Books.reorder(
   leaving: [GroupId],
   placed: [GroupId],
 ) {
+  proved require if @agrees { @ledger.can_reorder(pivot, leaving, placed) }
   claim if succeeds { identical(@ledger, (old @ledger).with_next_positions()) }
   claim if succeeds and @agrees {
     is_reordered(old @ledger.positions, @ledger.positions, pivot, leaving, placed)

@@ -128,6 +128,7 @@ pub fn absorb_stake(
   // The largest group on the loop takes in the others, so that its members needn't move.
   sizes = plan.on_loop.map(group => groups.size_of(edit pager, group))
   largest = sizes.find_max_by(size => size).map(at => plan.on_loop[at])
+  proof if books.agrees { plan_can_be_carried_out(was, plan, largest) }
   books.reorder(
     edit pager,
     plan.pivot,
@@ -148,7 +149,12 @@ fn Plan.placed(self, survivor: GroupId?) -> List<GroupId> {
 
 fn fuse(edit books: Books, edit pager: Pager, parts: [GroupId], survivor: GroupId) {
   spec was = old books.ledger
-  proved require if books.agrees { was.has_right_counts() }
+  proved require if books.agrees {
+    was.has_right_counts() and are_distinct(parts) and every group in parts {
+      was.groups.has(group) and (group == survivor or not was.positions.has(group))
+    }
+  }
+
   claim if succeeds { has_only_regrouped(books, old books) }
   claim if succeeds and books.agrees { are_fused(was, books.ledger, parts, survivor) }
 

@@ -176,6 +176,30 @@ pub spec fn are_distinct(ids: [u32]) -> Bool {
   }
 }
 
+// Only groups that are in the order leave it, and no group would be in it twice.
+pub spec fn Ledger.can_reorder(
+  self,
+  pivot: GroupId,
+  leaving: [GroupId],
+  placed: [GroupId],
+) -> Bool {
+  leaving.has(pivot)
+    and are_distinct(leaving)
+    and are_distinct(placed)
+    and (every group in leaving { @positions.has(group) })
+    and every group in placed {
+      @groups.has(group) and (leaving.has(group) or not @positions.has(group))
+    }
+}
+
+// The group has no place in the order and no members, and so no counts either.
+pub spec fn Ledger.is_unused(self, group: GroupId) -> Bool {
+  @groups.has(group)
+    and not @positions.has(group)
+    and @has_right_counts()
+    and every _, home in @homes { home != group }
+}
+
 // Some groups have left the order and some have been placed in it, and the rest are as they were.
 pub spec fn keeps_order(
   was: Positions,

@@ -13,6 +13,19 @@ import ./storage/journal { Uncertain }
 import ./storage/page_file { Full }
 import ./storage/pager { CacheSize, FolderProblem }
 
+// No record is written without the ledger's knowing.
+claim never uses pager.Pager.set_word except [
+  Books.add_company,
+  Books.add_stake,
+  Books.remove_stake,
+  Books.add_group,
+  Books.remove_group,
+  Books.set_group,
+  Books.reorder,
+  Books.count_stake,
+  Books.uncount_stake,
+]
+
 // Keeps companies that own one another in groups. STORE is a folder.
 data Options {
   cache_pages: CacheSize = 65_536,  // keep at most N pages of 4 KB in memory

@@ -66,6 +66,11 @@ pub fn buy(
       and now.has_right_counts()
   }
 
+  // It's refused only if the stake is held already.
+  claim if fails Refusal(_) and books.agrees {
+    holds(was.stakes, books.ledger.id(owner_name), books.ledger.id(company_name))
+  }
+
   owner = find_or_add(edit books, edit pager, owner_name, is_owner: true)
   company = find_or_add(edit books, edit pager, company_name, is_owner: false)
   spec start = books.ledger
@@ -101,6 +106,13 @@ pub fn sell(
     is_permutation(books.ledger.stakes + [stake], was.stakes)
       and books.ledger.has_right_groups()
       and books.ledger.has_right_counts()
+  }
+
+  // It's refused only if there's no such stake.
+  claim if fails Refusal(_) and books.agrees {
+    not (was.ids.has(owner_name)
+      and was.ids.has(company_name)
+      and holds(was.stakes, stake.owner, stake.company))
   }
 
   // No company leaves its group, unless the stake was inside that group.

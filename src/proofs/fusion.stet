@@ -189,6 +189,17 @@ spec fn Plan.new_order(self, survivor: GroupId?) -> [GroupId] {
   if survivor is some(group) { @above + [group] + @below } else { @above + @below }
 }
 
+proof fn plan_can_be_carried_out(was: Ledger, plan: Plan, survivor: GroupId?) {
+  require was.is_whole(), plan.has_rising_lists(was)
+  require if survivor is some(group) { plan.on_loop.has(group) }
+
+  spec leaving = plan.above + plan.on_loop + plan.below
+  claim was.can_reorder(plan.pivot, leaving, plan.new_order(survivor))
+  claim every group in plan.on_loop {
+    leaving.has(group) and (survivor == group or not plan.new_order(survivor).has(group))
+  }
+}
+
 spec fn Plan.is_carried_out(self, was: Ledger, now: ledger.Positions, survivor: GroupId?) -> Bool {
   (if survivor is some(group) { @on_loop.has(group) } else { @on_loop.size == 0 })
     and is_reordered(was.positions, now, @pivot, @above + @on_loop + @below, @new_order(survivor))
