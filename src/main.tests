@@ -141,6 +141,22 @@ test "the output agrees with the model from one commit to the next" (batches: Ba
   })
 }
 
+// The first version made this store, which has no copy of its seal. Don't make it again to get this
+// test to pass, since a change to the layout or to a hash function would misread real stores too.
+const golden_pages: [u8] = embed "golden/pages"
+const golden_journal: [u8] = embed "golden/journal"
+
+test "a store from the first version can still be read and changed" with scenarios {
+  scenarios.run(main, autostart: false, () => {
+    write_file("s/pages", golden_pages)
+    write_file("s/journal", golden_journal)
+    expect output_of("check s") == "ok\n" and output_of("list s") == "Acme Ltd\tBolt\n"
+    expect output_of("counts s") == "Acme Ltd\tCrane\t2\nCrane\tDelta\t1\n"
+    expect output_of("buy s Delta Bolt") == "fused 3 groups into one\n"
+    expect output_of("check s") == "ok\n"
+  })
+}
+
 test "only init makes a store, and never over another" with scenarios {
   with_store("AB", () => {
     expect run_command("init s") == failure(1, "that folder already has a store")
@@ -248,6 +264,16 @@ test "two commands at once act as if one ran after the other" with scenarios {
 
 // ## Damage
 
+// For a store with the stakes AB, BA and BC.
+fn expect_no_wrong_answer() {
+  is_sound = run_command("check s").exit_code != 3
+  for (report, expected) in [("check", "ok\n"), ("list", "A\tB\n"), ("counts", "A\tC\t1\n")] {
+    outcome = run_command("{report} s")
+    is_reported = outcome.exit_code == 3 and outcome.stdout == "" and not is_sound
+    expect is_reported or outcome == CommandResult { stdout: expected }
+  }
+}
+
 test "a changed byte is reported, or has no effect on the answers" (
   is_in_journal: Bool,
   position: u32,
@@ -258,12 +284,25 @@ test "a changed byte is reported, or has no effect on the answers" (
     var bytes = read_file_bytes(path) else panic("the store has this file")
     bytes[Int(position) % bytes.size] ^= flipped
     write_file(path, bytes)
+    expect_no_wrong_answer()
+  })
+}
 
-    is_sound = run_command("check s").exit_code != 3
-    for (report, expected) in [("check", "ok\n"), ("list", "A\tB\n"), ("counts", "A\tC\t1\n")] {
-      outcome = run_command("{report} s")
-      is_reported = outcome.exit_code == 3 and outcome.stdout == "" and not is_sound
-      expect is_reported or outcome == CommandResult { stdout: expected }
+test "a run of overwritten bytes is reported, or has no effect on the answers" (
+  from_end: u16,
+  size: u16,
+  filler: u8,
+) with scenarios {
+  set_time_limit(120s)
+  with_store("AB BA BC", () => {
+    for path in ["s/journal", "s/pages", "s/seal"] {
+      sound = read_file_bytes(path) else panic("the store has this file")
+      end = sound.size - Int(from_end) % sound.size
+      var bytes = copy sound
+      for at in max(end - size, 0)..end { bytes[at] = filler }
+      write_file(path, bytes)
+      expect_no_wrong_answer()
+      write_file(path, sound)
     }
   })
 }
