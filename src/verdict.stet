@@ -1,23 +1,23 @@
-// Judges groups and counts from the stakes alone, for the `check` command. It shares no code with
+// Judges groups and counts from the stakes alone, for the `check` command. It shares no search with
 // fusion and division.
 //
 // Companies are numbered from 0 here, and `ranks[company]` is its group's place in the order.
 part proofs/paths
 
 import graph
-import ./routes
+import ./routes { Route, Stake, is_joined, is_route, reaches }
 
 // The number of stakes from one rank to another.
 pub type Counts = Map<(Size, Size), Int>
 
-pub fn are_groups_right(stakes: [routes.Stake], ranks: [Size]) -> Bool {
+pub fn are_groups_right(stakes: [Stake], ranks: [Size]) -> Bool {
   require stakes.all(stake => stake.owner < ranks.size and stake.company < ranks.size)
 
   // Two companies share a group exactly when each can be reached from the other.
   claim if result {
     every a in 0..ranks.size {
       every b in 0..ranks.size {
-        (ranks[a] == ranks[b]) == (routes.reaches(stakes, a, b) and routes.reaches(stakes, b, a))
+        (ranks[a] == ranks[b]) == (reaches(stakes, a, b) and reaches(stakes, b, a))
       }
     }
   }
@@ -31,7 +31,7 @@ pub fn are_groups_right(stakes: [routes.Stake], ranks: [Size]) -> Bool {
 
   prove every a in 0..ranks.size {
     every b in 0..ranks.size {
-      (ranks[a] == ranks[b]) == (routes.reaches(stakes, a, b) and routes.reaches(stakes, b, a))
+      (ranks[a] == ranks[b]) == (reaches(stakes, a, b) and reaches(stakes, b, a))
     }
   } by {
     shares_group_exactly(stakes, ranks, leaders, a, b)
@@ -47,21 +47,8 @@ fn choose_leaders(ranks: [Size]) -> List<Size> {
   leaders
 }
 
-spec fn is_joined(stakes: [routes.Stake], leader: Int, company: Int, is_forward: Bool) -> Bool {
-  if is_forward {
-    routes.reaches(stakes, leader, company)
-  } else {
-    routes.reaches(stakes, company, leader)
-  }
-}
-
 // Whether each group's leader reaches all of its members, or going backward, they all reach it.
-fn are_all_joined(
-  stakes: [routes.Stake],
-  ranks: [Size],
-  leaders: [Size],
-  is_forward: Bool,
-) -> Bool {
+fn are_all_joined(stakes: [Stake], ranks: [Size], leaders: [Size], is_forward: Bool) -> Bool {
   require ranks.all(rank => rank < leaders.size)
   claim if result {
     every company in 0..ranks.size {
@@ -70,7 +57,7 @@ fn are_all_joined(
   }
 
   var is_marked = List.filled_by(ranks.size, company => leaders[ranks[company]] == company)
-  prove every company in 0..ranks.size { routes.reaches(stakes, company, company) } by {
+  prove every company in 0..ranks.size { reaches(stakes, company, company) } by {
     routes.reaches_itself(stakes, company)
   }
 
@@ -83,7 +70,7 @@ fn are_all_joined(
 
     (near, far) = stakes[at].ends(is_forward)
     if is_marked[near] and ranks[near] == ranks[far] {
-      proof joins_through(stakes, at, leaders[ranks[near]], is_forward)
+      proof routes.joins_through(stakes, leaders[ranks[near]], near, far, is_forward)
       is_marked[far] = true
     }
   }
@@ -93,12 +80,7 @@ fn are_all_joined(
 
 // The indexes of the stakes inside groups, in the order that a search from the leaders meets them.
 // Nothing is proved about this. A bad order could only make good groups fail the check.
-fn search_order(
-  stakes: [routes.Stake],
-  ranks: [Size],
-  leaders: [Size],
-  is_forward: Bool,
-) -> List<Size> {
+fn search_order(stakes: [Stake], ranks: [Size], leaders: [Size], is_forward: Bool) -> List<Size> {
   var inside = List<Size>(), steps = List<(Int, Int)>()
   for at, stake in stakes {
     if ranks[stake.owner] != ranks[stake.company] { continue }
@@ -118,11 +100,11 @@ fn search_order(
   inside
 }
 
-pub spec fn stakes_between(stakes: [routes.Stake], ranks: [Size], source: Int, target: Int) -> Int {
+pub spec fn stakes_between(stakes: [Stake], ranks: [Size], source: Int, target: Int) -> Int {
   stakes.count(stake => ranks.get(stake.owner) == source and ranks.get(stake.company) == target)
 }
 
-pub fn are_counts_right(stakes: [routes.Stake], ranks: [Size], counts: Counts) -> Bool {
+pub fn are_counts_right(stakes: [Stake], ranks: [Size], counts: Counts) -> Bool {
   // Every count between groups equals the stakes that it stands for.
   claim if result {
     every source: Size {

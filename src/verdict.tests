@@ -3,8 +3,8 @@ import ./routes
 
 type Company = Int where 0 <= it < 4
 
-fn as_stakes(pairs: [(Company, Company)]) -> List<routes.Stake> {
-  pairs.map(((owner, company)) => routes.Stake { owner, company })
+fn as_stakes(pairs: [(Company, Company)]) -> List<Stake> {
+  pairs.map(((owner, company)) => Stake { owner, company })
 }
 
 // The proof says that it never accepts wrong groups. This also shows that it accepts right ones.
