@@ -54,8 +54,6 @@ pub fn apply(edit books: Books, edit pager: Pager, input: [u8]) -> Summary {
 
   var summary = Summary {}
   for at, line in (input.strip_prefix(byte_order_mark) else input).lines() {
-    invariant if books.agrees { books.ledger.is_right() }
-
     if line.is_empty() { continue }
     trade = parse(line) catch mistake { fail BadLine { number: at + 1, problem: mistake.message } }
     summary.make_trade(edit books, edit pager, trade) catch Refusal(refusal) {

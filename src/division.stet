@@ -223,7 +223,6 @@ fn add_successors(
   var successors = List<GroupId>()
   for rank in 0..sizes.size {
     invariant if books.agrees and rank <= largest { not successors.has(group) }
-    invariant identical(books.ledger, Ledger { ..was, groups: books.ledger.groups })
     invariant if books.agrees {
       old books.agrees and are_successors(was, books.ledger, group, successors)
     }

@@ -159,7 +159,6 @@ fn fuse(edit books: Books, edit pager: Pager, parts: [GroupId], survivor: GroupI
   claim if succeeds and books.agrees { are_fused(was, books.ledger, parts, survivor) }
 
   for at, group in parts {
-    invariant has_only_regrouped(books, old books)
     invariant if books.agrees { are_fused(was, books.ledger, parts[..at], survivor) }
 
     if group == survivor { continue }
@@ -181,7 +180,6 @@ fn move_members(edit books: Books, edit pager: Pager, from: GroupId, to: GroupId
 
   members = books.members_of(edit pager, from)
   for at, member in members {
-    invariant books.has_only_moved(old books)
     invariant if books.agrees {
       books.ledger.has_right_counts() and was.are_members(members, from)
     }

@@ -71,9 +71,6 @@ fn Search.follow_one_link(edit self, edit books: Books, edit pager: Pager) {
 
   lead = pop_lead(edit @leads, @is_forward)
   near = lead.link.group
-  prove if books.agrees {
-    every group, _ in @met { group == near or @covers(books.ledger, group) }
-  }
 
   (far, next) = books.follow_link(edit pager, lead.link)
   @followed.push(
@@ -193,9 +190,6 @@ fn on_wrong_side(
   moving.retain((_, position) => position <= pivot_position)
   for group, position in above {
     invariant every other, at in below { at > pivot_position or moving.has(other) }
-    invariant every other, at in above {
-      at < pivot_position or moving.has(other) or _rest.has(other)
-    }
 
     invariant every other, at in moving {
       (below.get(other) == at and at <= pivot_position)

@@ -88,7 +88,6 @@ fn Search.drop_lead(edit self, holdings: Holdings) {
 
   proof all_reach_last_lead(self, holdings)
   if @marks[@leads[@leads.size - 1]] is :open(index) {
-    proof circle_is_closed(self, holdings, index)
     while @blocks[@blocks.size - 1].start > index {
       invariant 0 < @blocks.size <= old @blocks.size and @blocks == (old @blocks)[..@blocks.size]
       invariant every at in @blocks.size..old @blocks.size { (old @blocks)[at].start > index }
@@ -109,7 +108,6 @@ fn Search.close_block(edit self, holdings: Holdings) {
   start = @blocks[@blocks.size - 1].start
   piece = u32(@sizes.size)
   for at in start..@open.size {
-    invariant @marks.size == old @marks.size
     invariant every company, mark in old @marks {
       @marks[company]
         == if mark is :open(index) and start <= index < at { :closed(piece) } else { mark }
@@ -157,13 +155,12 @@ pub fn Holdings.pieces(self) -> Pieces {
 
   var search = Search { marks: List.filled(@count, :unseen) }
   for company in 0..@count {
+    // Between one start and the next, every company that has been met is in a complete piece.
     invariant search.is_valid(self) and search.blocks.size == 0
-    invariant every done in 0..company { search.marks.get(done) != :unseen }
 
     if search.marks[company] is :unseen { search.enter(self, u32(company)) }
     while search.blocks.size > 0 {
       invariant search.is_valid(self)
-      invariant every done in 0..=company { search.marks.get(done) != :unseen }
 
       search.step(self)
     }

@@ -81,6 +81,7 @@ pub proof fn joins_through(stakes: [Stake], start: Int, near: Int, far: Int, is_
   require leads_to(stakes, near, far, is_forward)
   claim is_joined(stakes, start, far, is_forward)
 
+  // The route grows at its end, or going backward, at its start.
   if is_forward {
     stake_reaches(stakes, near, far)
     reach_is_transitive(stakes, start, near, far)

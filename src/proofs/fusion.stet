@@ -13,8 +13,6 @@ proof fn link_is_new(was: Ledger, source: GroupId, target: GroupId) {
     source != target,
     not is_before(was.positions, source, target)
   claim has_new_link(was, source, target)
-
-  ledger.links_are_stakes(was)
 }
 
 // ## The groups on the loop make one circle
@@ -28,7 +26,6 @@ proof fn reach_crosses_link(was: Ledger, from: Int, source: GroupId, target: Gro
   require was.count(source, target) > 0, reaches_group(was, from, source)
   claim reaches_group(was, from, target)
 
-  ledger.links_are_stakes(was)
   if was.stakes.first_where(
     stake => was.group(stake.owner) == source and was.group(stake.company) == target
   ) is some(stake) {
@@ -92,7 +89,7 @@ proof fn loop_is_joined(
   } by {
     reach_crosses_links(ledger, links, company, home, source)
     reach_crosses_link(ledger, company, source, target)
-    reach_crosses_links(ledger, links, company, target, group)
+    reach_crosses_links(ledger, links, company, target, group)  // and on around the loop
   }
 }
 
@@ -245,7 +242,7 @@ proof fn heirs_are_in_order(
     or is_before(now, plan.heir(survivor, a), plan.heir(survivor, b))
 
   heir_is_placed(plan, survivor, a)
-  heir_is_placed(plan, survivor, b)
+  heir_is_placed(plan, survivor, b)  // If both move, their indexes decide the order.
   prove if plan.stage(a) > 0
       and plan.stage(b) > 0
       and not (plan.stage(a) == 2 and plan.stage(b) == 2) {

@@ -31,7 +31,7 @@ pub proof fn groups_are_right(ledger: Ledger) {
     }
   } by {
     no_route_leads_back(ledger, a, b)
-    no_route_leads_back(ledger, b, a)
+    no_route_leads_back(ledger, b, a)  // So neither group is before the other.
   }
 }
 

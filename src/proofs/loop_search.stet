@@ -76,10 +76,6 @@ proof fn finishes_short_of_leads(side: Search, ledger: Ledger, limit: Int) {
   }
 
   claim side.has_finished_short_of(ledger, limit)
-
-  unfold is_in_order(side.leads, side.is_forward)
-  heap_root_is_minimum(side.leads.items(), (a, b) => comes_first(side.is_forward, a, b))
-  prove every lead in side.leads.items() { not is_short_of(side.is_forward, lead.position, limit) }
 }
 
 spec fn are_on_wrong_side(

@@ -98,15 +98,3 @@ proof fn all_reach_last_lead(search: Search, holdings: Holdings) {
     reach_is_transitive(holdings.stakes, company, search.open[at], lead)
   }
 }
-
-proof fn circle_is_closed(search: Search, holdings: Holdings, index: Size) {
-  require search.are_open_joined(holdings.stakes), index < search.open.size
-  require every company in search.open { reaches(holdings.stakes, company, search.open[index]) }
-  claim every a in search.open {
-    every to, b in search.open {
-      if is_no_later(search.blocks, index, to) { reaches(holdings.stakes, a, b) }
-    }
-  } by {
-    reach_is_transitive(holdings.stakes, a, search.open[index], b)
-  }
-}

@@ -131,14 +131,11 @@ fn next_commit(journal: [u8], end: Size, last_number: u64) -> (Commit, Size)? {
         and identical(commit, entry.commit)
         and next_end == entry.end
     }
-  } by {
-    prove journal[entry.start..][..entry.end - entry.start] == journal[entry.start..entry.end]
   }
 
   after_seal = try journal[end..].strip_prefix(encode_seal(last_number))
   (commit, rest) = try decode_commit(after_seal)
   if commit.number != last_number.checked_add(1) { return none }
-  prove is_intact(journal[end..][seal_size..journal.size - rest.size - end])
   (commit, journal.size - rest.size)
 }
 

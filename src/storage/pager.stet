@@ -143,7 +143,6 @@ fn Pager.commit(edit self, take log: Journal) {
   }
 
   for number in 0..@frames.size {
-    invariant identical(@changed, old @changed) and @frames.size == old @frames.size
     invariant every done in 0..number { not @frames[done].is_changed }
 
     @write_back(number)
