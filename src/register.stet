@@ -62,6 +62,7 @@ pub fn buy(
   claim if succeeds and books.agrees {
     now = books.ledger
     now.stakes == was.stakes + [Stake { owner: now.id(owner_name), company: now.id(company_name) }]
+      and (every name, id in was.ids { now.id(name) == id })
       and now.has_right_groups()
       and now.has_right_counts()
   }

@@ -33,6 +33,10 @@ fn read_seal_copy(folder: Path) -> u64? {
 }
 
 fn replay(folder: Path) -> Replay {
+  claim if succeeds {
+    last journal_format.replay returned found and identical(result, found)
+  }
+
   // No commit that the copy of the seal vouches for is missing.
   claim if succeeds {
     any read_seal_copy(_) returned sealed { (sealed else 0) <= result.last_number }
@@ -47,7 +51,13 @@ fn replay(folder: Path) -> Replay {
 }
 
 // Returns where each page is. It writes nothing, even after a crash.
-pub fn read_places(folder: Path) -> PageMap { replay(folder).places }
+pub fn read_places(folder: Path) -> PageMap {
+  claim if succeeds {
+    last replay returned found and identical(result, found.places)
+  }
+
+  replay(folder).places
+}
 
 // Recovers the journal if it needs that, and returns it with the place of each page.
 pub fn open_to_commit(folder: Path) -> (Journal, PageMap) {

@@ -113,6 +113,11 @@ pub fn change<T: Owned, E>(
 ) -> T {
   claim if succeeds { Pager.commit returned _ }
 
+  // The pages that are kept from harm are those that the journal names.
+  claim before page_file.open_to_write(_, kept) {
+    any journal.open_to_commit(_) returned opened { identical(opened.1, kept) }
+  }
+
   // If it fails, it has added no commit, unless the journal itself failed.
   claim if fails { Journal.commit never returned _ }
 
@@ -136,6 +141,10 @@ fn Pager.commit(edit self, take log: Journal) {
     every page, checksum in old @changed {
       any Journal.commit(_, places) returned _ { lists(places, page, checksum) }
     }
+  }
+
+  claim if succeeds {
+    every Journal.commit(_, places) returned _ { identical(places, @prepared) }
   }
 
   claim before Journal.commit(_, places) {
