@@ -379,3 +379,13 @@ test "a copy of the seal that's missing, torn or old is no damage, and the next 
     expect_damage("the journal has lost commit 3")
   })
 }
+
+test "one bad byte after a power cut doesn't quietly undo the last change" with scenarios {
+  with_store("AB BA", () => {
+    power_loss()
+    var bytes = read_file_bytes("s/journal") else panic("the store has this file")
+    bytes[bytes.size - 20] ^= 1  // This is in the last commit, whether or not its seal survived.
+    write_file("s/journal", bytes)
+    expect run_command("together s A B").exit_code == 3
+  })
+}
