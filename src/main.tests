@@ -389,3 +389,21 @@ test "one bad byte after a power cut doesn't quietly undo the last change" with 
     expect run_command("together s A B").exit_code == 3
   })
 }
+
+test "whatever fails, the journal can't quietly lose a change that was reported as saved"
+    with scenarios {
+  set_time_limit(120s)
+  change = each(Change.all)
+  with_store("AB BC CA CD", () => {
+    older_journal = read_file_bytes("s/journal") else panic("the store has this file")
+    outcome = simulate(() => run_command(change.arguments, input: change.input))
+    power_loss()
+    expect output_of("check s") == "ok\n"
+
+    if outcome.exit_code == 0 {
+      write_file("s/journal", older_journal)
+      expect run_command("check s")
+        == failure(3, "the store is damaged: the journal has lost commit 5")
+    }
+  })
+}

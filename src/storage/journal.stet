@@ -97,7 +97,10 @@ fn open_at_end(folder: Path, next_number: u64) -> Journal {
 // Replaces the journal with one that has a single commit, which lists every page.
 fn start_afresh(folder: Path, commit: Commit) -> Journal {
   claim before Journal.seal(_, sealed) { sealed == commit.number and io.save returned _ }
-  claim if succeeds { result.next_number == commit.number + 1 }
+  claim if succeeds {
+    result.next_number == commit.number + 1 and Journal.seal returned _
+  }
+
   claim before io.save(_, contents, _) {
     journal_format.begins_with(contents, [
       journal_format.Entry { commit, start: journal_format.signature.size, end: contents.size },
@@ -117,6 +120,14 @@ fn Journal.append(edit self, bytes: [u8]) {
 
 // Marks a commit as saved. It has to be durable already.
 fn Journal.seal(edit self, number: u64) {
+  claim if succeeds {
+    any io.save(path, contents, is_durable) returned _ {
+      path.bytes == seal_path_in(old @folder).bytes
+        and contents == journal_format.seal_of(number)
+        and is_durable
+    }
+  }
+
   seal = encode_seal(number)
   io.open_to_write(seal_path_in(@folder), durable: false).write_at(0, seal)
   @append(seal)
@@ -138,6 +149,9 @@ pub fn Journal.commit(take self, places: PageMap) {
 
   // A seal never gets ahead of the disk, or a crash could look like damage.
   claim before Journal.seal(_, sealed) { sealed == @next_number and io.File.sync returned _ }
+
+  // Success means that a durable seal vouches for the commit, so its loss would be noticed.
+  claim if succeeds { Journal.seal returned _ }
 
   var journal = take self
   number = journal.next_number
