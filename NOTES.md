@@ -35,10 +35,10 @@
   cut could still take back whole. The next `buy`, `sell` or `apply` makes it durable.
 - Damage is reported and not repaired. A store that has lost `pages` or `journal` is damaged.
 - Rule 6 has one limit. A journal whose end is cut off or overwritten can look just like a crash, and
-  only the file `seal` tells them apart. So the lost commits go unreported if `seal` is also missing,
-  unreadable or as old as the journal, and the store then shows an earlier commit, if that one's
-  pages are intact. A crash, a power cut or a failed write can leave `seal` like that, and a store
-  from an earlier version has none, each until the next change that's saved.
+  only the file `seal` tells them apart. So the lost commits go unreported if `seal` has also been
+  removed, damaged or put back to an older copy. The store then shows an earlier commit, if that
+  one's pages are intact, and the next `buy`, `sell` or `apply` frees the later ones' pages. A store
+  from an earlier version may have no `seal`, or a bad one, until its next change.
 - Back up and restore a store's three files together. An older `journal` beside a newer `seal` is
   damage.
 - Records are numbered with 32 bits, so a store holds about four billion of each kind, and 16 GB of

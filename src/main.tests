@@ -187,7 +187,7 @@ test "output that nobody reads has its own exit code" with scenarios {
 
 const state_reports: List<Text> = ["check s", "stakes s", "list s", "counts s"]
 
-// The copy of the seal isn't synced, so a fault may leave it behind the journal.
+// The copy of the seal is saved after its commit, so a fault may leave it behind the journal.
 const may_lag: List<Text> = ["s/seal"]
 
 table Change | arguments: Str            | input: Str {

@@ -2,7 +2,8 @@
 //
 // A journal whose end has been cut off or overwritten can look just like one that a crash tore. So
 // each seal is also copied to a file of its own, and a journal that stops short of that is damaged.
-// The copy isn't synced. A crash may leave it old or unreadable, but never ahead of the journal.
+// The copy is durable before a commit is reported as saved. A crash in between leaves it behind the
+// journal, and nothing puts it ahead.
 import io
 import ./damage { Damage }
 import ./journal_format { Commit, PageMap, Replay, decode_seal, encode_commit, encode_seal }
@@ -101,8 +102,8 @@ fn start_afresh(folder: Path, commit: Commit) -> Journal {
     result.next_number == commit.number + 1 and Journal.seal returned _
   }
 
-  claim before io.save(_, contents, _) {
-    journal_format.begins_with(contents, [
+  claim before io.save(path, contents, _) {
+    path.bytes == seal_path_in(folder).bytes or journal_format.begins_with(contents, [
       journal_format.Entry { commit, start: journal_format.signature.size, end: contents.size },
     ])
   }
@@ -129,7 +130,7 @@ fn Journal.seal(edit self, number: u64) {
   }
 
   seal = encode_seal(number)
-  io.open_to_write(seal_path_in(@folder), durable: false).write_at(0, seal)
+  io.save(seal_path_in(@folder), seal)
   @append(seal)
 }
 
@@ -158,10 +159,8 @@ pub fn Journal.commit(take self, places: PageMap) {
   {
     journal.append(encode_commit(Commit { number, places }))
     journal.file.sync()
+    journal.seal(number)
   } catch cause {
     fail Uncertain { cause }
   }
-
-  // The commit is saved either way. A missing seal only makes the next writer copy the journal.
-  journal.seal(number) catch _ {}
 }
