@@ -71,6 +71,22 @@ test "changes at the same time take turns" {
   expect view("store", 1, (edit pager) => pager.word(0, 0)) == 3
 }
 
+test "reports that keep overlapping don't keep a change out" {
+  create("store")
+  started = Clock.monotonic()
+  _ = tasks.map_index(3, task => {
+    _ = tasks.sleep(100ms * task)
+    if task < 2 {
+      for _ in 0..20 {
+        view("store", 1, (edit _pager) => { _ = tasks.sleep(200ms) })
+      }
+    } else {
+      change("store", 1, (edit pager) => pager.set_word(0, 0, 1))
+      expect Clock.monotonic() - started < 1s
+    }
+  })
+}
+
 test "a store is never made over another, even if that has lost its journal" {
   expect view("store", 1, (edit pager) => pager.word(0, 0)) fails :no_store
   create("store")
