@@ -87,6 +87,42 @@ test "reports that keep overlapping don't keep a change out" {
   })
 }
 
+// Times are in tenths of a second.
+type Tenths = Int where 0 <= it < 8
+data Visit { start: Tenths, length: Tenths }
+type Visits = List<Visit> where it.size <= 8
+
+test "a change waits just for the reports that came before it, which run side by side" (
+  reports: Visits,
+  change_start: Tenths,
+) {
+  create("store")
+  (started, slack) = (Clock.monotonic(), 30ms)
+  earlier = reports.filter(report => report.start <= change_start)
+  free_at = (earlier.map(report => report.start + report.length) + [change_start + 1]).max() else 0
+  _ = tasks.map_index(reports.size + 1, task => {
+    if reports.get(task) is some(report) {
+      _ = tasks.sleep(100ms * report.start)
+      is_changed = view("store", 1, (edit pager) => {
+        if report.start <= change_start {
+          expect Clock.monotonic() - started < 100ms * report.start + slack
+        }
+
+        _ = tasks.sleep(100ms * report.length)
+        pager.word(0, 0) == 1
+      })
+
+      expect is_changed == (report.start > change_start)
+    } else {
+      _ = tasks.sleep(100ms * change_start + 50ms)
+      change("store", 1, (edit pager) => {
+        expect Clock.monotonic() - started < 100ms * free_at + slack
+        pager.set_word(0, 0, 1)
+      })
+    }
+  })
+}
+
 test "a store is never made over another, even if that has lost its journal" {
   expect view("store", 1, (edit pager) => pager.word(0, 0)) fails :no_store
   create("store")
