@@ -29,8 +29,9 @@
   command line, one that begins with a dash goes after `--`.
 - Selling a stake that isn't held is refused, and so is asking about an unknown company.
 - `apply` skips empty lines, and accepts CR LF, a byte-order mark and a last line with no line end.
-- A change waits for every other command on its store, for as long as that takes. Reports run side
-  by side, and never write.
+- A change waits for the commands that are using its store, for as long as they take, and reports
+  that start meanwhile wait for it. Otherwise reports run side by side, and they never write.
+  Changes that are waiting together go in no fixed order.
 - If a command is killed during its commit, or exits with 4, a report may show a change that a power
   cut could still take back whole. The next `buy`, `sell` or `apply` makes it durable.
 - Damage is reported and not repaired. A store that has lost `pages` or `journal` is damaged.

@@ -24,11 +24,27 @@ pub fn has_pages(folder: Path) -> Bool { io.stat(path_in(folder)) is some(stat) 
 pub fn create(folder: Path) { _ = io.open_to_write(path_in(folder)) }
 
 // The file is made before the journal, so no crash leaves a store without it.
-fn lost_file() -> Damage { Damage { problem: "the page file is missing" } }
+fn open(folder: Path, may_write: Bool) -> io.File {
+  {
+    if may_write {
+      io.open_to_write(path_in(folder), create: false)
+    } else {
+      io.open(path_in(folder))
+    }
+  } catch io.Error { reason: :missing, .. } {
+    fail Damage { problem: "the page file is missing" }
+  }
+}
+
+// Locks the file until the result is dropped. It's the only one of a store's that's never replaced.
+pub fn lock(folder: Path, is_shared: Bool) -> io.File {
+  file = open(folder, may_write: not is_shared)
+  file.lock(shared: is_shared)
+  file
+}
 
 pub fn open_to_read(folder: Path, saved: PageMap) -> PageFile {
-  file = io.open(path_in(folder)) catch io.Error { reason: :missing, .. } { fail lost_file() }
-  with_saved_slots(file, saved)
+  with_saved_slots(open(folder, may_write: false), saved)
 }
 
 pub fn open_to_write(folder: Path, saved: PageMap) -> PageFile {
@@ -37,11 +53,7 @@ pub fn open_to_write(folder: Path, saved: PageMap) -> PageFile {
     every _, place in saved { (place.slot + 1) * page_size <= size }
   }
 
-  file = io.open_to_write(path_in(folder), create: false) catch io.Error { reason: :missing, .. } {
-    fail lost_file()
-  }
-
-  pages = with_saved_slots(file, saved)
+  pages = with_saved_slots(open(folder, may_write: true), saved)
 
   // Besides freeing space, this drops any blocks that were added before a sync that failed, which
   // the disk might never save, even if they were written again.

@@ -90,6 +90,8 @@ fn lock_store(folder: Path, is_shared: Bool) -> io.Lock {
     fail FolderProblem.no_store
   }
 
+  // A change holds this while it waits, so that later readers can't keep getting in ahead of it.
+  _turn = page_file.lock(folder, is_shared)
   io.lock("{folder}/", shared: is_shared)
 }
 
