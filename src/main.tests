@@ -165,6 +165,15 @@ test "only init makes a store, and never over another" with scenarios {
   })
 }
 
+test "a store's folder can be spelled in any usual way" with scenarios {
+  folder = each("s", "s/", "s/.", "s/./", "./s", "s//", "s/./.")
+  scenarios.run(main, autostart: false, () => {
+    _ = output_of("init {folder}")
+    _ = output_of("buy {folder} A B")
+    expect output_of("stakes {folder}") == "A\tB\n" and output_of("stakes s") == "A\tB\n"
+  })
+}
+
 test "a wrong command line is refused" with scenarios {
   with_store("", () => {
     for arguments in ["", "buy s A", "buy s 'A ' B", "buy s '' B", "--cache-pages 0 stakes s"] {
