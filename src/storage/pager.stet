@@ -69,7 +69,7 @@ spec fn lists(places: PageMap, page: PageId, checksum: u32) -> Bool {
 // Makes an empty store, and the folder if it's missing.
 pub fn create(folder: Path) {
   io.make_folders(folder)
-  _lock = io.lock("{folder}/")
+  _lock = io.Folder.open_to_edit(folder).lock()
 
   // Pages without a journal are somebody's data too.
   if journal.exists(folder) or has_had_journal(folder) { fail FolderProblem.store_exists }
@@ -92,7 +92,11 @@ fn lock_store(folder: Path, is_shared: Bool) -> io.Lock {
 
   // A change holds this while it waits, so that later readers can't keep getting in ahead of it.
   _turn = page_file.lock(folder, is_shared)
-  io.lock("{folder}/", shared: is_shared)
+  if is_shared {
+    io.Folder.open_to_read(folder).lock(shared: true)
+  } else {
+    io.Folder.open_to_edit(folder).lock()
+  }
 }
 
 // Runs `look` on the last commit. Readers run side by side, and wait for a change to end.
