@@ -52,6 +52,9 @@ pub fn apply(edit books: Books, edit pager: Pager, input: [u8]) -> Summary {
     books.ledger.is_right() and books.ledger.has_right_groups() and books.ledger.has_right_counts()
   }
 
+  // Every trade writes through these books, and makes no others.
+  claim never uses Books.new
+
   var summary = Summary {}
   for at, line in (input.strip_prefix(byte_order_mark) else input).lines() {
     if line.is_empty() { continue }

@@ -4,7 +4,8 @@
 // compared with it. `agrees` stays true for as long as the records give back what was put in them,
 // which is only tested, and every claim about trades has it as a condition. So that a misuse
 // of the records can't excuse itself by making them disagree, the calls that could tangle their
-// lists have a `proved require`.
+// lists have a `proved require`. Nothing stops a cursor from being followed after a write has made
+// it stale, so keep cursors inside searches that only read.
 import ./groups
 import ./layout { CompanyId, GroupId, link_count, links, stakes }
 import ./ledger { Ledger, is_reordered, keeps_order, neighbors_in }
@@ -14,7 +15,11 @@ import ./routes { Stake, holds }
 import ./storage/pager { Pager }
 import ./storage/records { Id }
 
-pub type Books { pub readonly ledger: ProofOnly<Ledger>, pub readonly agrees: ProofOnly<Bool> }
+// It's unique, since a write through a copy would be missing from the ledger.
+pub unique type Books {
+  pub readonly ledger: ProofOnly<Ledger>,
+  pub readonly agrees: ProofOnly<Bool>,
+}
   claim every method {
     if @agrees { old @agrees }
   }
