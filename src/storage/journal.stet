@@ -29,6 +29,14 @@ pub fn create(folder: Path) {
 
 // Returns the number of a commit that's known to have been saved.
 fn read_seal_copy(folder: Path) -> u64? {
+  claim if succeeds {
+    every io.read(_, _) returned contents {
+      every number: u64 {
+        if journal_format.seal_of(number).is_prefix_of(contents) { result == number }
+      }
+    }
+  }
+
   seal = io.read(seal_path_in(folder)) catch io.Error { reason: :missing, .. } { return none }
   decode_seal(seal)
 }
@@ -73,6 +81,11 @@ pub fn open_to_commit(folder: Path) -> (Journal, PageMap) {
     last replay returned found and identical(result.1, found.places)
   }
 
+  // No commit is added after one that isn't known to be durable.
+  claim if succeeds {
+    last replay returned found and (found.is_sealed or start_afresh returned _)
+  }
+
   state = replay(folder)
   next_number = state.last_number + 1
 
@@ -97,7 +110,12 @@ fn open_at_end(folder: Path, next_number: u64) -> Journal {
 
 // Replaces the journal with one that has a single commit, which lists every page.
 fn start_afresh(folder: Path, commit: Commit) -> Journal {
-  claim before Journal.seal(_, sealed) { sealed == commit.number and io.save returned _ }
+  claim before Journal.seal(_, sealed) {
+    sealed == commit.number and any io.save(path, _, is_durable) returned _ {
+      path.bytes == path_in(folder).bytes and is_durable
+    }
+  }
+
   claim if succeeds {
     result.next_number == commit.number + 1 and Journal.seal returned _
   }
