@@ -3,6 +3,7 @@ part proofs/register
 
 import ./books { Books }
 import ./division
+import ./edges
 import ./fusion
 import ./groups
 import ./layout { CompanyId }
@@ -132,6 +133,9 @@ pub fn sell(
   claim before Books.neighbors(now, _, member, _) {
     if now.agrees { was.group(member) == was.group(stake.owner) }
   }
+
+  claim never uses edges.Direction.follow except [Books.follow_stake]
+  claim never uses edges.Direction.neighbors except [Books.neighbors]
 
   // A sale reexamines one group at most, and only if it found both companies in that group.
   claim division.reexamine.calls.size <= 1
