@@ -257,6 +257,18 @@ test "a failed sync is exit code 2 before the commit is written, and 4 after" wi
   })
 }
 
+test "a change whose pages fill the disk saves nothing, and the next one takes back the space"
+    with scenarios {
+  with_store("AB", () => {
+    main_host().edit_disk((edit disk) => disk.free_bytes = 60_000)
+    ring = List.filled_by(600, at => "buy\tc{at}\tc{(at + 1) % 600}")
+    expect run_command("apply s", input: as_lines(ring))
+      == failure(2, "\"s/pages\": the disk is full")
+    expect output_of("stakes s") == "A\tB\n"
+    expect output_of("buy s B A") == "fused 2 groups into one\n" and output_of("check s") == "ok\n"
+  })
+}
+
 table Concurrent | arguments: Str {
   fusion         | "buy s D A"
   division       | "sell s C A"
