@@ -7,6 +7,16 @@
   for the same pair is refused.
 - **What does a commit "list"?** Here it lists each page that changed, and the spare page that now
   holds it. Small changes take the same path as large regroupings, so there's one way to recover.
+- **Should a store that has lost `seal` count as damaged?** Here it doesn't, which leaves the limit
+  to rule 6 that's given below. Reporting it would need a new format, to tell such a store from one
+  that the first version made, and would lock out a store whose data is all there.
+- **How fast must many sales in one large group be?** Here each sale that divides a group reads all
+  of it, even if only one company leaves, so selling a group off takes quadratic time. The
+  alternative is to divide once at the end of an `apply`, which could no longer count divisions.
+- **Can names come from someone hostile?** Here they're trusted. The index's hash has no secret, so
+  40,000 names that were chosen to collide took 18 s to add. A key for each store needs a new format.
+- **Should `apply` refuse a last line that has no line end?** Here it's accepted, so input that's cut
+  off in the middle of `Crane Ltd` buys a stake in a new company, `Cran`.
 
 ## Rules that must always hold
 
@@ -25,7 +35,8 @@
 - A company that's in no circle is a group of one. It stays in the store after its last stake is
   sold.
 - Names are compared and sorted byte by byte, so `Acme` and `ACME` are different companies. A name
-  is UTF-8, isn't empty, has no control characters, and doesn't begin or end with a space. On the
+  is UTF-8, isn't empty, has no control characters, and doesn't begin or end with a space. Line
+  separators and marks that change the direction of text count as control characters. On the
   command line, one that begins with a dash goes after `--`.
 - Selling a stake that isn't held is refused, and so is asking about an unknown company.
 - `apply` skips empty lines, and accepts CR LF, a byte-order mark and a last line with no line end.
@@ -34,6 +45,9 @@
   Changes that are waiting together go in no fixed order.
 - If a command is killed during its commit, or exits with 4, a report may show a change that a power
   cut could still take back whole. The next `buy`, `sell` or `apply` makes it durable.
+- A change that fails or is refused may leave spare pages in `pages`, until the next change frees
+  them. If the disk filled up during the commit itself (exit code 4), that next change first needs
+  room for a new copy of `journal`, so some space has to be freed by hand.
 - Damage is reported and not repaired. A store that has lost `pages` or `journal` is damaged.
 - Rule 6 has one limit. A journal whose end is cut off or overwritten can look just like a crash, and
   only the file `seal` tells them apart. So the lost commits go unreported if `seal` has also been
