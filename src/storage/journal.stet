@@ -116,10 +116,8 @@ fn start_afresh(folder: Path, commit: Commit) -> Journal {
     }
   }
 
-  claim if succeeds {
-    result.next_number == commit.number + 1 and Journal.seal returned _
-  }
-
+  claim if succeeds { Journal.seal returned _ }
+  claim if succeeds { result.next_number == commit.number + 1 }
   claim before io.save(path, contents, _) {
     path.bytes == seal_path_in(folder).bytes or journal_format.begins_with(contents, [
       journal_format.Entry { commit, start: journal_format.signature.size, end: contents.size },
