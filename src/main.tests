@@ -109,6 +109,18 @@ test "one bad line cancels all the trades" with scenarios {
   })
 }
 
+const no_line_end = "it has no line end, so the input may have been cut off"
+
+test "a list whose last line has no line end is refused" with scenarios {
+  with_store("", () => {
+    write_file("trades", "buy\tAcme\tBolt\nbuy\tBolt\tCrane Ltd\nbuy\tCrane Ltd\tAcm")
+    expect run_command("apply s trades") == failure(1, "line 3: {no_line_end}")
+    expect run_command("apply s", input: "buy\tAcme\tBolt\r\nbuy\tBolt\tAcme\r")
+      == failure(1, "line 2: {no_line_end}")
+    expect output_of("stats s") == "companies\t0\nstakes\t0\ngroups\t0\nlinks\t0\n"
+  })
+}
+
 fn as_lines(lines: [Text]) -> Text { lines.map(line => "{line}\n").join("") }
 
 type Company = a | b | c | d | e
