@@ -52,6 +52,11 @@ pub fn apply(edit books: Books, edit pager: Pager, input: [u8]) -> Summary {
     books.ledger.is_right() and books.ledger.has_right_groups() and books.ledger.has_right_counts()
   }
 
+  // Input that stops inside a line is never accepted.
+  claim if succeeds {
+    input.size == 0 or input == byte_order_mark.bytes or input.last() == '\n'
+  }
+
   // Every trade writes through these books, and makes no others.
   claim never uses Books.new
 

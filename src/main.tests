@@ -121,6 +121,23 @@ test "a list whose last line has no line end is refused" with scenarios {
   })
 }
 
+// The cuts fall inside a byte-order mark, a verb, a name, a character and a CR LF.
+test "a list that's cut off anywhere inside a line is refused, and changes nothing" with scenarios {
+  list = "\u{feff}buy\tB\tA\r\n\nsell\tA\tB\n\r\nbuy\tB\tCafé Ltd\r\n".bytes
+  arguments = each("apply s trades", "--cache-pages 1 apply s")
+  with_store("AB", () => {
+    for size in 1..list.size {
+      kept = list[..size]
+      if kept.ends_with("\n") or kept == "\u{feff}".bytes { continue }
+      write_file("trades", kept)
+      number = kept.count(byte => byte == '\n') + 1
+      expect run_command(arguments, input: kept) == failure(1, "line {number}: {no_line_end}")
+      expect output_of("stats s") == "companies\t2\nstakes\t1\ngroups\t2\nlinks\t1\n"
+      expect output_of("stakes s") == "A\tB\n"
+    }
+  })
+}
+
 fn as_lines(lines: [Text]) -> Text { lines.map(line => "{line}\n").join("") }
 
 type Company = a | b | c | d | e
