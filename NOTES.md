@@ -15,8 +15,6 @@
   alternative is to divide once at the end of an `apply`, which could no longer count divisions.
 - **Can names come from someone hostile?** Here they're trusted. The index's hash has no secret, so
   40,000 names that were chosen to collide took 18 s to add. A key for each store needs a new format.
-- **Should `apply` refuse a last line that has no line end?** Here it's accepted, so input that's cut
-  off in the middle of `Crane Ltd` buys a stake in a new company, `Cran`.
 
 ## Rules that must always hold
 
@@ -28,6 +26,7 @@
    half of a regrouping.
 5. A change that I was told is saved stays saved, and one that was refused changes nothing.
 6. A damaged file is reported, and never gives me a wrong answer.
+7. A list that's cut off anywhere inside a line is refused, and changes nothing.
 
 ## Other rules
 
@@ -39,7 +38,10 @@
   separators and marks that change the direction of text count as control characters. On the
   command line, one that begins with a dash goes after `--`.
 - Selling a stake that isn't held is refused, and so is asking about an unknown company.
-- `apply` skips empty lines, and accepts CR LF, a byte-order mark and a last line with no line end.
+- `apply` skips empty lines and a byte-order mark at the start. Input that's empty, or only that
+  mark, makes no trades and succeeds. A CR alone isn't a line end.
+- `apply` reports the first bad line, by its number in the input with empty lines counted. On the
+  last line, a missing line end comes before any other complaint.
 - A change waits for the commands that are using its store, for as long as they take, and reports
   that start meanwhile wait for it. Otherwise reports run side by side, and they never write.
   Changes that are waiting together go in no fixed order.

@@ -1,5 +1,5 @@
 // A list of trades to make in one commit. Each line has `buy` or `sell`, an owner and a company,
-// with tabs between them.
+// with tabs between them, and ends in LF or CR LF.
 import ./books { Books }
 import ./ledger
 import ./names { Name, is_name }
@@ -13,6 +13,7 @@ type Verb = buy | sell
 data Trade { verb: Verb, owner: Name, company: Name }
 
 table Mistake | message: Str {
+  no_line_end | "it has no line end, so the input may have been cut off"
   not_utf8    | "it isn't UTF-8"
   bad_shape   | "expected buy or sell, an owner and a company, with tabs between them"
   bad_name    | "a name must not be empty, have control characters, or begin or end with a space"
@@ -60,8 +61,16 @@ pub fn apply(edit books: Books, edit pager: Pager, input: [u8]) -> Summary {
   // Every trade writes through these books, and makes no others.
   claim never uses Books.new
 
+  list = input.strip_prefix(byte_order_mark) else input
+  lines = list.lines()
   var summary = Summary {}
-  for at, line in (input.strip_prefix(byte_order_mark) else input).lines() {
+  for at, line in lines {
+    invariant if 0 < at == lines.size { list.last() == '\n' }
+
+    if at == lines.size - 1 and list.last() != '\n' {
+      fail BadLine { number: at + 1, problem: Mistake.no_line_end.message }
+    }
+
     if line.is_empty() { continue }
     trade = parse(line) catch mistake { fail BadLine { number: at + 1, problem: mistake.message } }
     summary.make_trade(edit books, edit pager, trade) catch Refusal(refusal) {

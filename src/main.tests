@@ -72,12 +72,15 @@ test "an empty store has empty reports" with scenarios {
 
 test "apply makes its trades in order, from a file or from standard input" with scenarios {
   with_store("", () => {
-    write_file("trades", "\u{feff}buy\tAcme Ltd\tBolt\r\n\nbuy\tBolt\tAcme Ltd")
+    write_file("trades", "\u{feff}buy\tAcme Ltd\tBolt\r\n\nbuy\tBolt\tAcme Ltd\n")
     expect output_of("apply s trades") == "2 bought, 0 sold, 1 fusion, 0 divisions\n"
     expect output_of("list s") == "Acme Ltd\tBolt\n"
     expect output_of("apply s", "buy\tBolt\tC\nsell\tBolt\tC\nsell\tBolt\tAcme Ltd\n")
       == "1 bought, 2 sold, 0 fusions, 1 division\n"
-    expect output_of("apply s") == "0 bought, 0 sold, 0 fusions, 0 divisions\n"
+    for nothing in ["", "\u{feff}"] {
+      expect output_of("apply s", nothing) == "0 bought, 0 sold, 0 fusions, 0 divisions\n"
+    }
+
     expect run_command("apply s absent") == failure(2, "\"absent\": no such file or folder")
     expect output_of("stakes s") == "Acme Ltd\tBolt\n"
   })
@@ -118,6 +121,17 @@ test "a list whose last line has no line end is refused" with scenarios {
     expect run_command("apply s", input: "buy\tAcme\tBolt\r\nbuy\tBolt\tAcme\r")
       == failure(1, "line 2: {no_line_end}")
     expect output_of("stats s") == "companies\t0\nstakes\t0\ngroups\t0\nlinks\t0\n"
+  })
+}
+
+test "a missing line end is reported after earlier lines, and before its own line's other faults"
+    with scenarios {
+  with_store("AB", () => {
+    expect run_command("apply s", input: "buy\tB\tA\nbuy\tA\tB\nbuy\tD\tA")
+      == failure(1, "line 2: A already holds a stake in B")
+    for last_line in ["buy\tA\tB", "sell\tB\tA", "sell\tA\tZ", "buy\tA\t", "own", " ", "\r"] {
+      expect run_command("apply s", input: "\n{last_line}") == failure(1, "line 2: {no_line_end}")
+    }
   })
 }
 
