@@ -21,7 +21,21 @@ table Mistake | message: Str {
 
 const byte_order_mark = "\u{feff}"
 
+// The input's lines, with the empty ones, and without their line ends.
+spec fn lines_of(input: [u8]) -> List<List<u8>> {
+  (input.strip_prefix(byte_order_mark) else input).line_list()
+}
+
+spec fn Trade.as_line(self) -> [u8] {
+  word = if @verb is :buy { "buy" } else { "sell" }
+  word.bytes + ['\t'] + @owner.bytes + ['\t'] + @company.bytes
+}
+
+spec fn listed_on(lines: [List<u8>]) -> List<List<u8>> { lines.filter(line => line.size > 0) }
+
 fn parse(line: [u8]) -> Trade {
+  claim if succeeds { result.as_line() == line }
+
   text = line.utf8() else fail Mistake.not_utf8
   [word, owner, company] = text.split('\t').list() else fail Mistake.bad_shape
   verb = Verb.from_name(word) else fail Mistake.bad_shape
@@ -32,6 +46,15 @@ fn parse(line: [u8]) -> Trade {
 fn Summary.make_trade(edit self, edit books: Books, edit pager: Pager, trade: Trade) {
   proved require if books.agrees { books.ledger.is_right() }
   claim if succeeds and books.agrees { books.ledger.is_right() }
+
+  // It makes this trade once, and no other.
+  claim before register.buy(_, _, owner, company) { trade == Trade { verb: :buy, owner, company } }
+  claim before register.sell(_, _, owner, company) {
+    trade == Trade { verb: :sell, owner, company }
+  }
+
+  claim if succeeds { register.buy.calls.size + register.sell.calls.size == 1 }
+  claim if succeeds { register.buy returned _ or register.sell returned _ }
 
   regrouping = match trade.verb {
     :buy => register.buy(edit books, edit pager, trade.owner, trade.company)
@@ -53,6 +76,20 @@ pub fn apply(edit books: Books, edit pager: Pager, input: [u8]) -> Summary {
     books.ledger.is_right() and books.ledger.has_right_groups() and books.ledger.has_right_counts()
   }
 
+  // It makes every trade that's listed, in order, and no other.
+  claim before Summary.make_trade(_, _, _, trade) {
+    listed_on(lines_of(input)).get(Summary.make_trade.calls.size) == trade.as_line()
+  }
+
+  claim if succeeds {
+    Summary.make_trade.calls.size == listed_on(lines_of(input)).size
+      and Summary.make_trade never failed _
+  }
+
+  claim never uses register.buy except [Summary.make_trade]
+  claim never uses register.sell except [Summary.make_trade]
+  claim never uses Pager.set_word except [register.buy, register.sell]
+
   // Input that stops inside a line is never accepted.
   claim if succeeds {
     input.size == 0 or input == byte_order_mark.bytes or input.last() == '\n'
@@ -65,6 +102,7 @@ pub fn apply(edit books: Books, edit pager: Pager, input: [u8]) -> Summary {
   lines = list.lines()
   var summary = Summary {}
   for at, line in lines {
+    invariant Summary.make_trade.calls.size == listed_on(lines_of(input)[..at]).size
     invariant if 0 < at == lines.size { list.last() == '\n' }
 
     if at == lines.size - 1 and list.last() != '\n' {

@@ -184,6 +184,56 @@ test "the output agrees with the model from one commit to the next" (batches: Ba
   })
 }
 
+const list_with_empty_lines = "buy\tA\tB\nbuy\tB\tA\n\nbuy\tC\tD\r\n\r\n\nbuy\tD\tC\nbuy\tB\tC\n"
+  + "buy\tD\tA\nsell\tD\tA\nsell\tB\tA\n\n"
+
+test "apply goes on past empty lines, wherever they are" with scenarios {
+  with_store("", () => {
+    _ = output_of("apply s", list_with_empty_lines)
+    expect output_of("stakes s") == "A\tB\nB\tC\nC\tD\nD\tC\n"
+    expect output_of("stats s") == "companies\t4\nstakes\t4\ngroups\t3\nlinks\t2\n"
+  })
+}
+
+type Trader = a | b | c  // With so few, trades often fuse and divide groups.
+
+// A line with no pair is empty.
+data Line { pair: (Trader, Trader)?, has_cr: Bool }
+
+// A good list of trades, and the register that it should leave.
+data Listing { text: Text = "", model: Model = Model {} }
+
+fn Listing.new(has_mark: Bool, lines: [Line]) -> Listing {
+  var listing = Listing { text: if has_mark { "\u{feff}" } else { "" } }
+  for line in lines {
+    if line.pair is some((owner, company)) { listing.add_trade(owner.name, company.name) }
+    listing.text.add(if line.has_cr { "\r\n" } else { "\n" })
+  }
+
+  listing
+}
+
+// Sells the stake if it's held, and otherwise buys it.
+fn Listing.add_trade(edit self, owner: Str, company: Str) {
+  if @model.stakes.has((owner, company)) {
+    @text.add("sell\t{owner}\t{company}")
+    @model.sell(owner, company)
+  } else {
+    @text.add("buy\t{owner}\t{company}")
+    @model.buy(owner, company)
+  }
+}
+
+test "apply makes just the trades that are listed" (has_mark: Bool, lines: List<Line>)
+    with scenarios {
+  Listing { text, model } = Listing(has_mark, lines)
+  with_store("", () => {
+    _ = output_of("apply s", text)
+    expect output_of("stakes s") == as_lines(model.stakes.map(((a, b)) => "{a}\t{b}").sorted())
+    expect output_of("stats s").starts_with("companies\t{model.companies.size}\n")
+  })
+}
+
 // The first version made this store, which has no copy of its seal. Don't make it again to get this
 // test to pass, since a change to the layout or to a hash function would misread real stores too.
 const golden_pages: [u8] = embed "golden/pages"
