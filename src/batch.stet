@@ -33,6 +33,15 @@ spec fn Trade.as_line(self) -> [u8] {
 
 spec fn listed_on(lines: [List<u8>]) -> List<List<u8>> { lines.filter(line => line.size > 0) }
 
+// Whether the summary has grown, since it was `was`, by just what the trades since then did.
+spec fn Summary.has_counted(self, was: Summary) -> Bool {
+  @bought == was.bought + register.buy.calls.size
+    and @sold == was.sold + register.sell.calls.size
+    and @fusions == was.fusions + register.buy.calls.count(call => call.result is some(:fused(_)))
+    and @divisions
+      == was.divisions + register.sell.calls.count(call => call.result is some(:divided(_)))
+}
+
 fn parse(line: [u8]) -> Trade {
   claim if succeeds { result.as_line() == line }
 
@@ -55,6 +64,8 @@ fn Summary.make_trade(edit self, edit books: Books, edit pager: Pager, trade: Tr
 
   claim if succeeds { register.buy.calls.size + register.sell.calls.size == 1 }
   claim if succeeds { register.buy returned _ or register.sell returned _ }
+
+  claim if succeeds { @has_counted(old self) }
 
   regrouping = match trade.verb {
     :buy => register.buy(edit books, edit pager, trade.owner, trade.company)
@@ -90,6 +101,9 @@ pub fn apply(edit books: Books, edit pager: Pager, input: [u8]) -> Summary {
   claim never uses register.sell except [Summary.make_trade]
   claim never uses Pager.set_word except [register.buy, register.sell]
 
+  // The summary counts exactly what those trades did.
+  claim if succeeds { result.has_counted(Summary {}) }
+
   // Input that stops inside a line is never accepted.
   claim if succeeds {
     input.size == 0 or input == byte_order_mark.bytes or input.last() == '\n'
@@ -103,6 +117,7 @@ pub fn apply(edit books: Books, edit pager: Pager, input: [u8]) -> Summary {
   var summary = Summary {}
   for at, line in lines {
     invariant Summary.make_trade.calls.size == listed_on(lines_of(input)[..at]).size
+    invariant summary.has_counted(Summary {})
     invariant if 0 < at == lines.size { list.last() == '\n' }
 
     if at == lines.size - 1 and list.last() != '\n' {

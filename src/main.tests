@@ -187,9 +187,10 @@ test "the output agrees with the model from one commit to the next" (batches: Ba
 const list_with_empty_lines = "buy\tA\tB\nbuy\tB\tA\n\nbuy\tC\tD\r\n\r\n\nbuy\tD\tC\nbuy\tB\tC\n"
   + "buy\tD\tA\nsell\tD\tA\nsell\tB\tA\n\n"
 
-test "apply goes on past empty lines, wherever they are" with scenarios {
+test "apply goes on past empty lines, and counts all its trades" with scenarios {
   with_store("", () => {
-    _ = output_of("apply s", list_with_empty_lines)
+    expect output_of("apply s", list_with_empty_lines)
+      == "6 bought, 2 sold, 3 fusions, 2 divisions\n"
     expect output_of("stakes s") == "A\tB\nB\tC\nC\tD\nD\tC\n"
     expect output_of("stats s") == "companies\t4\nstakes\t4\ngroups\t3\nlinks\t2\n"
   })
@@ -200,8 +201,8 @@ type Trader = a | b | c  // With so few, trades often fuse and divide groups.
 // A line with no pair is empty.
 data Line { pair: (Trader, Trader)?, has_cr: Bool }
 
-// A good list of trades, and the register that it should leave.
-data Listing { text: Text = "", model: Model = Model {} }
+// A good list of trades, with the register that it should leave and the summary that it should get.
+data Listing { text: Text = "", model: Model = Model {}, summary: Summary = Summary {} }
 
 fn Listing.new(has_mark: Bool, lines: [Line]) -> Listing {
   var listing = Listing { text: if has_mark { "\u{feff}" } else { "" } }
@@ -215,23 +216,38 @@ fn Listing.new(has_mark: Bool, lines: [Line]) -> Listing {
 
 // Sells the stake if it's held, and otherwise buys it.
 fn Listing.add_trade(edit self, owner: Str, company: Str) {
+  @model.companies.extend([owner, company])
+  groups_before = @model.groups().size
   if @model.stakes.has((owner, company)) {
     @text.add("sell\t{owner}\t{company}")
     @model.sell(owner, company)
+    @summary.sold += 1
   } else {
     @text.add("buy\t{owner}\t{company}")
     @model.buy(owner, company)
+    @summary.bought += 1
   }
+
+  if @model.groups().size < groups_before { @summary.fusions += 1 }
+  if @model.groups().size > groups_before { @summary.divisions += 1 }
 }
 
-test "apply makes just the trades that are listed" (has_mark: Bool, lines: List<Line>)
-    with scenarios {
-  Listing { text, model } = Listing(has_mark, lines)
+test "apply makes just the trades that are listed, and counts what they did" (
+  has_mark: Bool,
+  lines: List<Line>,
+) with scenarios {
+  Listing { text, model, summary } = Listing(has_mark, lines)
   with_store("", () => {
-    _ = output_of("apply s", text)
+    expect output_of("apply s", text) == summarize(summary)
     expect output_of("stakes s") == as_lines(model.stakes.map(((a, b)) => "{a}\t{b}").sorted())
     expect output_of("stats s").starts_with("companies\t{model.companies.size}\n")
   })
+}
+
+test "apply's summary prints each of its numbers in its place" (numbers: [Size; 4]) {
+  [bought, sold, fusions, divisions] = numbers
+  printed = summarize(Summary { bought, sold, fusions, divisions }).replace(",", "")
+  expect printed.words().filter_map(word => word.to_int()) == [bought, sold, fusions, divisions]
 }
 
 // The first version made this store, which has no copy of its seal. Don't make it again to get this
