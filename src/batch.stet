@@ -42,6 +42,23 @@ spec fn Summary.has_counted(self, was: Summary) -> Bool {
       == was.divisions + register.sell.calls.count(call => call.result is some(:divided(_)))
 }
 
+// Whether that line of the input has that problem, and the trades before it were all made.
+spec fn BadLine.is_first_in(self, input: [u8]) -> Bool {
+  lines = lines_of(input)
+  1 <= @number <= lines.size and {
+    line = lines[@number - 1]
+    earlier = listed_on(lines[..@number - 1]).size
+    if @number == lines.size and input.last() != '\n' {
+      @problem == Mistake.no_line_end.message and Summary.make_trade.calls.size == earlier
+    } else if parse(line) fails mistake {
+      line.size > 0 and @problem == mistake.message and Summary.make_trade.calls.size == earlier
+    } else {
+      Summary.make_trade.calls.size == earlier + 1
+        and any Summary.make_trade failed Refusal(refusal) { @problem == refusal.message() }
+    }
+  }
+}
+
 fn parse(line: [u8]) -> Trade {
   claim if succeeds { result.as_line() == line }
 
@@ -103,6 +120,10 @@ pub fn apply(edit books: Books, edit pager: Pager, input: [u8]) -> Summary {
 
   // The summary counts exactly what those trades did.
   claim if succeeds { result.has_counted(Summary {}) }
+
+  // A refusal gives the number of the first bad line, with empty lines counted.
+  claim if fails BadLine(bad) { bad.is_first_in(input) }
+  claim before Summary.make_trade { Summary.make_trade never failed _ }
 
   // Input that stops inside a line is never accepted.
   claim if succeeds {

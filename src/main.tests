@@ -196,6 +196,15 @@ test "apply goes on past empty lines, and counts all its trades" with scenarios 
   })
 }
 
+test "apply counts empty lines when it names a bad one" with scenarios {
+  with_store("", () => {
+    _ = output_of("apply s", list_with_empty_lines)
+    expect run_command("apply s", input: "\nbuy\tB\tA\n\n\r\nsell\tD\tA\n")
+      == failure(1, "line 5: D holds no stake in A")
+    expect output_of("stats s") == "companies\t4\nstakes\t4\ngroups\t3\nlinks\t2\n"
+  })
+}
+
 type Trader = a | b | c  // With so few, trades often fuse and divide groups.
 
 // A line with no pair is empty.
@@ -248,6 +257,31 @@ test "apply's summary prints each of its numbers in its place" (numbers: [Size; 
   [bought, sold, fusions, divisions] = numbers
   printed = summarize(Summary { bought, sold, fusions, divisions }).replace(",", "")
   expect printed.words().filter_map(word => word.to_int()) == [bought, sold, fusions, divisions]
+}
+
+table Fault | line: Str       | problem: Str {
+  held      | "buy\tA\tB"     | "A already holds a stake in B"
+  not_held  | "sell\tB\tA"    | "B holds no stake in A"
+  unknown   | "sell\tA\tZ"    | "no company is named Z"
+  blank     | " "             | "expected buy or sell, an owner and a company, with tabs between them"
+  stray_cr  | "buy\tA\tC\r\r" | "a name must not be empty, have control characters, or begin or end with a space"
+}
+
+test "apply names the first bad line by its place in the input" (
+  has_mark: Bool,
+  earlier: List<Line>,
+  first: Fault,
+  second: Fault?,
+  is_cut: Bool,
+) with scenarios {
+  var text = Listing(has_mark, earlier).text + first.line
+  if second is some(fault) { text.add("\n\n{fault.line}") }
+  if not is_cut { text.add("\n") }
+  problem = if is_cut and second is none { no_line_end } else { first.problem }
+  with_store("AB", () => {
+    expect run_command("apply s", input: text) == failure(1, "line {earlier.size + 1}: {problem}")
+    expect output_of("stats s") == "companies\t2\nstakes\t1\ngroups\t2\nlinks\t1\n"
+  })
 }
 
 // The first version made this store, which has no copy of its seal. Don't make it again to get this
