@@ -2,19 +2,7 @@
 
 ## Open questions about the spec
 
-- **Does a stake have a size, and can an owner hold two in one company?** The spec says neither.
-  Here a stake is just an owner and a company, any stake counts toward a circle, and a second one
-  for the same pair is refused.
-- **What does a commit "list"?** Here it lists each page that changed, and the spare page that now
-  holds it. Small changes take the same path as large regroupings, so there's one way to recover.
-- **Should a store that has lost `seal` count as damaged?** Here it doesn't, which leaves the limit
-  to rule 6 that's given below. Reporting it would need a new format, to tell such a store from one
-  that the first version made, and would lock out a store whose data is all there.
-- **How fast must many sales in one large group be?** Here each sale that divides a group reads all
-  of it, even if only one company leaves, so selling a group off takes quadratic time. The
-  alternative is to divide once at the end of an `apply`, which could no longer count divisions.
-- **Can names come from someone hostile?** Here they're trusted. The index's hash has no secret, so
-  40,000 names that were chosen to collide took 18 s to add. A key for each store needs a new format.
+None.
 
 ## Rules that must always hold
 
@@ -27,9 +15,13 @@
 5. A change that I was told is saved stays saved, and one that was refused changes nothing.
 6. A damaged file is reported, and never gives me a wrong answer.
 7. A list that's cut off anywhere inside a line is refused, and changes nothing.
+8. When `apply` succeeds, the store is as if I had made each listed trade in turn, and the summary
+   counts exactly what those trades did.
 
 ## Other rules
 
+- A stake has no size, so any stake counts toward a circle. An owner holds one at most in a company,
+  and a second is refused.
 - A company may hold a stake in itself. That changes no group and no count.
 - A company that's in no circle is a group of one. It stays in the store after its last stake is
   sold.
@@ -37,11 +29,17 @@
   is UTF-8, isn't empty, has no control characters, and doesn't begin or end with a space. Line
   separators and marks that change the direction of text count as control characters. On the
   command line, one that begins with a dash goes after `--`.
+- Names are trusted. The index's hash has no secret, so names that are chosen to collide are slow:
+  40,000 of them took 18 s to add.
+- A sale may take time in proportion to the size of its group, even if only one company leaves it.
+  So selling a group off takes quadratic time.
 - Selling a stake that isn't held is refused, and so is asking about an unknown company.
 - `apply` skips empty lines and a byte-order mark at the start. Input that's empty, or only that
   mark, makes no trades and succeeds. A CR alone isn't a line end.
 - `apply` reports the first bad line, by its number in the input with empty lines counted. On the
   last line, a missing line end comes before any other complaint.
+- A commit lists pages: each one that changed, and the spare page that now holds it. Small changes
+  take the same path as large regroupings.
 - A change waits for the commands that are using its store, for as long as they take, and reports
   that start meanwhile wait for it. Otherwise reports run side by side, and they never write.
   Changes that are waiting together go in no fixed order.
@@ -50,7 +48,8 @@
 - A change that fails or is refused may leave spare pages in `pages`, until the next change frees
   them. If the disk filled up during the commit itself (exit code 4), that next change first needs
   room for a new copy of `journal`, so some space has to be freed by hand.
-- Damage is reported and not repaired. A store that has lost `pages` or `journal` is damaged.
+- Damage is reported and not repaired. A store that has lost `pages` or `journal` is damaged, but
+  one that has lost only `seal` isn't.
 - Rule 6 has one limit. A journal whose end is cut off or overwritten can look just like a crash, and
   only the file `seal` tells them apart. So the lost commits go unreported if `seal` has also been
   removed, damaged or put back to an older copy. The store then shows an earlier commit, if that
