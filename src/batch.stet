@@ -31,6 +31,7 @@ spec fn Trade.as_line(self) -> [u8] {
   word.bytes + ['\t'] + @owner.bytes + ['\t'] + @company.bytes
 }
 
+// The lines that should each hold a trade.
 spec fn listed_on(lines: [List<u8>]) -> List<List<u8>> { lines.filter(line => line.size > 0) }
 
 // Whether the summary has grown, since it was `was`, by just what the trades since then did.
@@ -73,7 +74,7 @@ fn Summary.make_trade(edit self, edit books: Books, edit pager: Pager, trade: Tr
   proved require if books.agrees { books.ledger.is_right() }
   claim if succeeds and books.agrees { books.ledger.is_right() }
 
-  // It makes this trade once, and no other.
+  // It makes and counts this trade once, and no other.
   claim before register.buy(_, _, owner, company) { trade == Trade { verb: :buy, owner, company } }
   claim before register.sell(_, _, owner, company) {
     trade == Trade { verb: :sell, owner, company }
@@ -81,8 +82,13 @@ fn Summary.make_trade(edit self, edit books: Books, edit pager: Pager, trade: Tr
 
   claim if succeeds { register.buy.calls.size + register.sell.calls.size == 1 }
   claim if succeeds { register.buy returned _ or register.sell returned _ }
-
   claim if succeeds { @has_counted(old self) }
+
+  // It has no refusals of its own.
+  claim if fails Refusal(refusal) {
+    (any register.buy failed Refusal(reason) { reason == refusal })
+      or any register.sell failed Refusal(reason) { reason == refusal }
+  }
 
   regrouping = match trade.verb {
     :buy => register.buy(edit books, edit pager, trade.owner, trade.company)
