@@ -76,6 +76,24 @@ def random_register():
     compare("random", stakes[300:])
 
 
+def long_list():
+    """Pipes in a list that takes many reads, first cut off and then whole."""
+    pairs = [(f"a{at}", f"b{at}") for at in range(60_000)]
+    returning = trades("buy", ((b, a) for a, b in pairs[:50_000]))
+    lines = trades("buy", pairs) + ["\n"] + returning + ["\r\n"] + trades("sell", pairs[10_000:])
+    run("init", "long")
+    cut = subprocess.run(
+        [PROGRAM, "apply", "long"], input="".join(lines)[:-1], capture_output=True, text=True
+    )
+    problem = "it has no line end, so the input may have been cut off"
+    assert (cut.returncode, cut.stdout) == (1, "")
+    assert cut.stderr == f"circles: line {len(lines)}: {problem}\n"
+    assert run("stats", "long") == "companies\t0\nstakes\t0\ngroups\t0\nlinks\t0\n"
+
+    summary = run("apply", "long", lines=lines)
+    assert summary == "110,000 bought, 50,000 sold, 50,000 fusions, 40,000 divisions\n"
+
+
 def killed_regrouping():
     """Kills the program part of the way through dividing and fusing one huge ring."""
     size = 300_000
@@ -100,4 +118,5 @@ def killed_regrouping():
 
 
 random_register()
+long_list()
 killed_regrouping()
