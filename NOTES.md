@@ -2,7 +2,10 @@
 
 ## Open questions about the spec
 
-None.
+- Must the version from before sizes be kept away from a store that has them? The ticket only asks
+  that old stores open, so the journal's signature is unchanged, and the old program still opens a
+  new store. It doesn't see sizes, and if it sells a sized stake, it leaves that size behind for a
+  later stake to inherit. For now, don't change such a store with the old program.
 
 ## Rules that must always hold
 
@@ -17,11 +20,27 @@ None.
 7. A list that's cut off anywhere inside a line is refused, and changes nothing.
 8. When `apply` succeeds, the store is as if I had made each listed trade in turn, and the summary
    counts exactly what those trades did.
+9. The sized stakes in a company never total more than 100%.
+10. A stake's size is exactly what was bought less what was sold.
+11. With `--at-least`, two companies share a group exactly when each can be reached from the other
+    through stakes that are that large or unsized.
 
 ## Other rules
 
-- A stake has no size, so any stake counts toward a circle. An owner holds one at most in a company,
-  and a second is refused.
+- A size is written as digits, then perhaps a point and one to four digits, and is above 0 and at
+  most 100. Zeros in front are allowed, as in `007`, but a fifth decimal isn't, even if it's 0.
+  `--at-least` takes the same form.
+- An owner holds one stake at most in a company. Buying with a size adds to a sized stake, and any
+  other second purchase is refused. That refusal comes before the one for going over 100%.
+- Unsized stakes take up none of a company's 100%, so one can be bought in a company that's fully
+  owned. To give one a size, sell it and buy it again.
+- Selling more than is held is refused, and so is selling a size from an unsized stake. An unknown
+  company, or a stake that isn't held, is reported first.
+- Adding to a stake or selling part of it prints `no regrouping`, and counts as one bought or sold.
+  `apply` judges each line in its turn, so a later sale doesn't excuse going over 100%.
+- Without `--at-least`, every stake counts toward a group, however small. `counts` and `stats` count
+  stakes, whatever their sizes.
+- With `--at-least`, an answer takes time in proportion to the ordinary group that it's about.
 - A company may hold a stake in itself. That changes no group and no count.
 - A company that's in no circle is a group of one. It stays in the store after its last stake is
   sold.
@@ -37,7 +56,7 @@ None.
 - `apply` skips empty lines and a byte-order mark at the start. Input that's empty, or only that
   mark, makes no trades and succeeds. A CR alone isn't a line end.
 - `apply` reports the first bad line, by its number in the input with empty lines counted. On the
-  last line, a missing line end comes before any other complaint.
+  last line, a missing line end comes before any other complaint. A bad name comes before a bad size.
 - A commit lists pages: each one that changed, and the spare page that now holds it. Small changes
   take the same path as large regroupings.
 - A change waits for the commands that are using its store, for as long as they take, and reports
