@@ -8,10 +8,12 @@
 // it stale, so keep cursors inside searches that only read.
 import ./groups
 import ./layout { CompanyId, GroupId, link_count, links, stakes }
-import ./ledger { Ledger, is_reordered, keeps_order, neighbors_in }
+import ./ledger { Holding, Ledger, Sizes, is_reordered, keeps_order, neighbors_in }
 import ./names { Name }
 import ./order
+import ./percent { Percent, Points, points_in }
 import ./routes { Stake, holds }
+import ./sizes
 import ./storage/pager { Pager }
 import ./storage/records { Id }
 
@@ -187,6 +189,65 @@ pub fn Books.follow_stake(
   (far, next) = stakes.direction(stake.is_forward).follow(edit pager, stake.id)
   @rely_on(proof_only(stake.leads_to(@ledger, far)))
   (far, next.map(id => StakeCursor { ..stake, id }))
+}
+
+// ## Sizes
+
+pub fn Books.holding(
+  edit self,
+  edit pager: Pager,
+  owner: CompanyId,
+  company: CompanyId,
+) -> Holding {
+  claim @has_only_read(old self)
+  claim if succeeds and @agrees { result == @ledger.holding(Stake { owner, company }) }
+
+  holding: Holding = match stakes.find(edit pager, owner, company) {
+    none => :nothing
+    some(stake) => if sizes.size_of(edit pager, stake) is some(size) {
+      :sized(size)
+    } else {
+      :unsized
+    }
+  }
+
+  @rely_on(proof_only(holding == @ledger.holding(Stake { owner, company })))
+  holding
+}
+
+// The total of the sized stakes in a company. It's kept, since a company may have very many owners.
+pub fn Books.total_in(edit self, edit pager: Pager, company: CompanyId) -> Points {
+  claim @has_only_read(old self)
+  claim if succeeds and @agrees { result == @ledger.sizes.total(company) }
+
+  total = sizes.total_in(edit pager, company)
+  @rely_on(proof_only(total == @ledger.sizes.total(company)))
+  total
+}
+
+// Gives a stake a size, or takes its size away, and keeps the company's total in step.
+pub fn Books.set_size(
+  edit self,
+  edit pager: Pager,
+  owner: CompanyId,
+  company: CompanyId,
+  size: Percent?,
+) {
+  proved require if @agrees { holds(@ledger.stakes, owner, company) }
+
+  stake = stakes.find(edit pager, owner, company) else panic("only a stake that's held has a size")
+  had = sizes.size_of(edit pager, stake)
+  @rely_on(proof_only(had == @ledger.sizes.of_stakes.get(Stake { owner, company })))
+  total = @total_in(edit pager, company) - points_in(had) + points_in(size)
+  sizes.set_size(edit pager, stake, size)
+  sizes.set_total(edit pager, company, total)
+
+  spec next = Sizes {
+    of_stakes: @ledger.sizes.with_size(Stake { owner, company }, size),
+    totals: @ledger.sizes.totals.with_entry(company, total),
+  }
+
+  @ledger = proof_only(Ledger { ..@ledger, sizes: next })
 }
 
 // ## Groups

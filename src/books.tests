@@ -9,6 +9,7 @@ with Fs, Disk, FileInfo, FileControl = FakeDisk.new()
 data Plain {
   ids: Map<Text, CompanyId> = Map(),
   stakes: Set<(CompanyId, CompanyId)> = Set(),
+  sizes: Map<(CompanyId, CompanyId), Percent> = Map(),
   homes: Map<CompanyId, GroupId> = Map(),
   counts: Map<(GroupId, GroupId), Int> = Map(),
   order: List<GroupId> = [],
@@ -36,6 +37,8 @@ fn Plain.toggle_stake(edit self, edit books: Books, edit pager: Pager, edit rng:
   (owner, company) = (pick(edit rng, @homes.keys()), pick(edit rng, @homes.keys()))
   if @stakes.has((owner, company)) {
     expect not books.add_stake(edit pager, owner, company)
+    books.set_size(edit pager, owner, company, none)
+    @sizes.swap_remove((owner, company))
     expect books.remove_stake(edit pager, owner, company)
     @stakes.swap_remove((owner, company))
   } else {
@@ -43,6 +46,13 @@ fn Plain.toggle_stake(edit self, edit books: Books, edit pager: Pager, edit rng:
     expect books.add_stake(edit pager, owner, company)
     @stakes.add((owner, company))
   }
+}
+
+fn Plain.resize_stake(edit self, edit books: Books, edit pager: Pager, edit rng: Rng) {
+  (owner, company) = rng.choice(@stakes.keys()) else return
+  size = Percent { points: Points.units(1 + rng.below(1_000_000)) }
+  books.set_size(edit pager, owner, company, size)
+  @sizes[(owner, company)] = size
 }
 
 fn Plain.change_count(edit self, edit books: Books, edit pager: Pager, edit rng: Rng) {
@@ -97,6 +107,23 @@ fn Plain.expect_companies(self, edit books: Books, edit pager: Pager) {
   }
 }
 
+fn Plain.expect_sizes(self, edit books: Books, edit pager: Pager) {
+  for company, _ in @homes {
+    var total: Points = 0
+    for owner, _ in @homes {
+      holding = books.holding(edit pager, owner, company)
+      if @sizes.get((owner, company)) is some(size) {
+        expect holding == :sized(size)
+        total += size.points
+      } else {
+        expect holding == if @stakes.has((owner, company)) { :unsized } else { :nothing }
+      }
+    }
+
+    expect books.total_in(edit pager, company) == total
+  }
+}
+
 fn Plain.expect_groups(self, edit books: Books, edit pager: Pager) {
   positions = @order.map(group => books.position(edit pager, group))
   for at in 1..positions.size { expect positions[at - 1] < positions[at] }
@@ -125,8 +152,8 @@ test "the records give back what was put in them" (seed: u64) {
   in_new_store((edit pager) => {
     var books = Books(), plain = Plain {}, rng = random.new(seed)
     plain.add_company(edit books, edit pager, is_first: false)
-    for step in 1..=40 {
-      match rng.below(9) {
+    for step in 1..=50 {
+      match rng.below(11) {
         0 => plain.add_company(edit books, edit pager, is_first: rng.below(2) == 0)
         1 => plain.reorder(edit books, edit pager, edit rng)
         2 => {
@@ -135,11 +162,13 @@ test "the records give back what was put in them" (seed: u64) {
           plain.homes[company] = group
         }
         3..=5 => plain.toggle_stake(edit books, edit pager, edit rng)
+        6..=7 => plain.resize_stake(edit books, edit pager, edit rng)
         else => plain.change_count(edit books, edit pager, edit rng)
       }
 
       if step % 10 == 0 {
         plain.expect_companies(edit books, edit pager)
+        plain.expect_sizes(edit books, edit pager)
         plain.expect_groups(edit books, edit pager)
       }
     }

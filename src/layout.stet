@@ -1,5 +1,6 @@
 // Where each field of each record is. These numbers are part of the saved format, as are the hash
-// functions of the indexes, so a change to either needs a new signature for the journal.
+// functions of the indexes, so a change to either needs a new signature for the journal. Adding an
+// area doesn't, if its zeros are right for the stores that lack it.
 import ./edges { Direction, Edges }
 import ./storage/index { Index }
 import ./storage/journal_format { Area }
@@ -24,6 +25,11 @@ pub const stakes = edges_in(
   first_outgoing: companies.field(4),
   first_incoming: companies.field(5),
 )
+
+// These go by the ids of the stakes and of the companies. They have areas of their own, which read
+// as zeros in a store from before sizes, so all of its stakes are unsized.
+pub const stake_size = Table { area: 10, words: 1 }.field(0)
+pub const company_total = Table { area: 11, words: 1 }.field(0)
 
 pub const group_table = Table { area: 6, words: 8 }
 pub const group_size = group_table.field(4)

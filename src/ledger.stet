@@ -2,13 +2,30 @@
 part proofs/ledger
 
 import ./layout { CompanyId, GroupId }
+import ./percent { Percent, Points }
 import ./routes { Stake, holds, reaches }
 
 pub type Positions = SpecMap<GroupId, Int>
 
+// What one company holds in another.
+pub type Holding = nothing | unsized | sized(Percent)
+
+// The size of each stake that has one, and the running total that's kept for each company.
+pub spec data Sizes {
+  of_stakes: SpecMap<Stake, Percent> = SpecMap(),
+  totals: SpecMap<CompanyId, Points> = SpecMap(),
+}
+
+pub spec fn Sizes.total(self, company: CompanyId) -> Points { @totals.get(company) else 0 }
+
+pub spec fn Sizes.with_size(self, stake: Stake, size: Percent?) -> SpecMap<Stake, Percent> {
+  if size is some(given) { @of_stakes.with_entry(stake, given) } else { @of_stakes.without(stake) }
+}
+
 pub spec data Ledger {
   ids: SpecMap<Text, CompanyId> = SpecMap(),
   stakes: List<Stake> = [],
+  sizes: Sizes = Sizes {},
   groups: SpecSet<GroupId> = SpecSet(),
   homes: SpecMap<Int, GroupId> = SpecMap(),  // each company's group
   counts: SpecMap<(GroupId, GroupId), u32> = SpecMap(),
@@ -22,6 +39,11 @@ pub spec data Ledger {
 pub spec fn Ledger.id(self, name: Str) -> CompanyId { @ids.get(name) else 0 }
 pub spec fn Ledger.group(self, company: Int) -> GroupId { @homes.get(company) else 0 }
 pub spec fn Ledger.position(self, group: GroupId) -> Int { @positions.get(group) else 0 }
+
+pub spec fn Ledger.holding(self, stake: Stake) -> Holding {
+  if not holds(@stakes, stake.owner, stake.company) { return :nothing }
+  if @sizes.of_stakes.get(stake) is some(size) { :sized(size) } else { :unsized }
+}
 
 pub spec fn Ledger.count(self, source: GroupId, target: GroupId) -> u32 {
   @counts.get((source, target)) else 0

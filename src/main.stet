@@ -18,6 +18,7 @@ claim never uses pager.Pager.set_word except [
   Books.add_company,
   Books.add_stake,
   Books.remove_stake,
+  Books.set_size,
   Books.add_group,
   Books.remove_group,
   Books.set_group,

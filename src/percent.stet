@@ -12,6 +12,9 @@ pub fn Percent.of(points: Points) -> Percent? {
   if 0 < points <= whole { Percent { points } } else { none }
 }
 
+// An unsized stake adds nothing to a total.
+pub fn points_in(size: Percent?) -> Points { size?.points else 0 }
+
 pub const form = "must be above 0 and at most 100, in digits with up to four after a point"
 
 pub Percent is Shown, FromText {
