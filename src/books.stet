@@ -86,48 +86,40 @@ pub fn Books.add_company(edit self, edit pager: Pager, name: Name, is_first: Boo
 
 // ## Stakes
 
-// Returns false if the stake is held already.
-pub fn Books.add_stake(edit self, edit pager: Pager, owner: CompanyId, company: CompanyId) -> Bool {
-  proved require if @agrees { @ledger.homes.has(owner) and @ledger.homes.has(company) }
-  claim if succeeds and @agrees { result != holds(old @ledger.stakes, owner, company) }
-  claim if succeeds and result {
+// Adds an unsized stake.
+pub fn Books.add_stake(edit self, edit pager: Pager, owner: CompanyId, company: CompanyId) {
+  proved require if @agrees {
+    @ledger.homes.has(owner)
+      and @ledger.homes.has(company)
+      and not holds(@ledger.stakes, owner, company)
+  }
+
+  claim if succeeds {
     identical(@ledger, Ledger {
       ..old @ledger,
       stakes: old @ledger.stakes + [Stake { owner, company }],
     })
   }
 
-  is_held = stakes.find(edit pager, owner, company) is not none
-  @rely_on(proof_only(is_held == holds(@ledger.stakes, owner, company)))
-  if is_held { return false }
-
   _ = stakes.add(edit pager, owner, company)
   @ledger = proof_only(Ledger { ..@ledger, stakes: @ledger.stakes + [Stake { owner, company }] })
-  true
 }
 
-// Returns false if the stake isn't held.
-pub fn Books.remove_stake(
-  edit self,
-  edit pager: Pager,
-  owner: CompanyId,
-  company: CompanyId,
-) -> Bool {
-  claim if succeeds and @agrees { result == holds(old @ledger.stakes, owner, company) }
-  claim if succeeds and result {
+// Its size has to be taken away first, or the next stake to get its record would inherit that.
+pub fn Books.remove_stake(edit self, edit pager: Pager, owner: CompanyId, company: CompanyId) {
+  proved require if @agrees { @ledger.holding(Stake { owner, company }) is :unsized }
+  claim if succeeds {
     identical(@ledger, Ledger {
       ..old @ledger,
       stakes: routes.without_stake(old @ledger.stakes, Stake { owner, company }),
     })
   }
 
-  found = stakes.find(edit pager, owner, company)
-  @rely_on(proof_only((found is not none) == holds(@ledger.stakes, owner, company)))
-  stakes.remove(edit pager, found else return false)
+  stake = stakes.find(edit pager, owner, company) else panic("only a stake that's held is removed")
+  stakes.remove(edit pager, stake)
   @ledger = proof_only(
     Ledger { ..@ledger, stakes: routes.without_stake(@ledger.stakes, Stake { owner, company }) }
   )
-  true
 }
 
 pub fn Books.neighbors(

@@ -36,14 +36,14 @@ fn Plain.add_company(edit self, edit books: Books, edit pager: Pager, is_first: 
 fn Plain.toggle_stake(edit self, edit books: Books, edit pager: Pager, edit rng: Rng) {
   (owner, company) = (pick(edit rng, @homes.keys()), pick(edit rng, @homes.keys()))
   if @stakes.has((owner, company)) {
-    expect not books.add_stake(edit pager, owner, company)
+    expect books.holding(edit pager, owner, company) is not :nothing
     books.set_size(edit pager, owner, company, none)
     @sizes.swap_remove((owner, company))
-    expect books.remove_stake(edit pager, owner, company)
+    books.remove_stake(edit pager, owner, company)
     @stakes.swap_remove((owner, company))
   } else {
-    expect not books.remove_stake(edit pager, owner, company)
-    expect books.add_stake(edit pager, owner, company)
+    expect books.holding(edit pager, owner, company) is :nothing
+    books.add_stake(edit pager, owner, company)
     @stakes.add((owner, company))
   }
 }

@@ -6,6 +6,7 @@ import ./audit
 import ./batch { BadLine, Summary }
 import ./books { Books }
 import ./names { Name }
+import ./percent { Percent }
 import ./register { Refusal, Regrouping }
 import ./reports
 import ./storage/damage { Damage }
@@ -35,8 +36,10 @@ data Options {
 
 type Command =
   | init(store: cli.File)  // make an empty store
-  | buy(store: cli.File, owner: Name, company: Name)  // record a stake
-  | sell(store: cli.File, owner: Name, company: Name)  // remove a stake
+  // record a stake, or add to it
+  | buy(store: cli.File, owner: Name, company: Name, percent: Percent?)
+  // remove all or part of one
+  | sell(store: cli.File, owner: Name, company: Name, percent: Percent?)
   | apply(store: cli.File, file: cli.File?)  // make a list of trades in one commit
   | group(store: cli.File, company: Name)  // list the companies in this one's group
   | together(store: cli.File, first: Name, second: Name)  // say whether they share a group
@@ -77,13 +80,13 @@ fn run(command: Command, cache: CacheSize) -> Text {
       pager.create(store.path())
       ""
     }
-    :buy(store, a, b) => describe(pager.change(store.path(), cache, (edit pages) => {
+    :buy(store, a, b, size) => describe(pager.change(store.path(), cache, (edit pages) => {
       var books = Books()
-      register.buy(edit books, edit pages, a, b)
+      register.buy(edit books, edit pages, a, b, size)
     }))
-    :sell(store, a, b) => describe(pager.change(store.path(), cache, (edit pages) => {
+    :sell(store, a, b, size) => describe(pager.change(store.path(), cache, (edit pages) => {
       var books = Books()
-      register.sell(edit books, edit pages, a, b)
+      register.sell(edit books, edit pages, a, b, size)
     }))
     :apply(store, file) => {
       // Read it before locking the store, since it may come from another command on that store.

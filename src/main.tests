@@ -3,7 +3,7 @@ import server/scenarios {
   CommandResult, check_all_or_nothing, check_concurrent, main_host, power_loss, read_file_bytes,
   remove_file, run_command, start_command, write_file,
 }
-import ./model { Model }
+import ./model { Model, as_percent }
 
 fn output_of(arguments: Str, input: Str = "") -> Text {
   outcome = run_command(arguments, input: input)
@@ -284,6 +284,129 @@ test "apply names the first bad line by its place in the input" (
   })
 }
 
+// ## Sizes
+
+test "a purchase adds to a sized stake, and any other second purchase is refused" with scenarios {
+  with_store("CB", () => {
+    for size in ["20.5", "4.50"] { expect output_of("buy s A B {size}") == "no regrouping\n" }
+    expect run_command("buy s A B") == failure(1, "A already holds a stake in B")
+
+    // This would also go over 100%.
+    expect run_command("buy s C B 80") == failure(1, "C already holds a stake in B")
+    expect output_of("stakes s") == "A\tB\t25\nC\tB\n"
+    expect output_of("counts s") == "A\tB\t1\nC\tB\t1\n"
+  })
+}
+
+test "the sized stakes in a company, with its own, can reach 100% and no more" with scenarios {
+  with_store("", () => {
+    for trade in ["A B 60", "B B 39.9999", "C B 0.0001", "D B", "B A 100"] {
+      _ = output_of("buy s {trade}")
+    }
+
+    for owner in ["A", "B", "New"] {
+      expect run_command("buy s {owner} B 0.0001")
+        == failure(1, "the stakes in B would total 100.0001%")
+    }
+
+    expect run_command("buy s A B 100") == failure(1, "the stakes in B would total 200%")
+    expect run_command("group s New") == failure(1, "no company is named New")
+    for trade in ["sell s A B 10", "sell s B B", "buy s New B 49.9999"] { _ = output_of(trade) }
+    expect output_of("stakes s") == "A\tB\t50\nB\tA\t100\nC\tB\t0.0001\nD\tB\nNew\tB\t49.9999\n"
+  })
+}
+
+test "a stake goes when nothing is left of it, and leaves no size behind" with scenarios {
+  with_store("BA", () => {
+    expect output_of("buy s A B 60") == "fused 2 groups into one\n"
+    expect run_command("sell s A B 60.0001") == failure(1, "A holds only 60% of B")
+    expect run_command("sell s B A 1") == failure(1, "B's stake in A has no size")
+    expect run_command("sell s A A 1") == failure(1, "A holds no stake in A")
+    expect run_command("sell s A Z 1") == failure(1, "no company is named Z")
+    expect output_of("sell s A B 59.9999") == "no regrouping\n" and output_of("list s") == "A\tB\n"
+    expect output_of(each("sell s A B 0.0001", "sell s A B")) == "divided one group into 2\n"
+
+    // This takes the record that the sale freed.
+    _ = output_of("buy s C B")
+    expect output_of("stakes s") == "B\tA\nC\tB\n"
+  })
+}
+
+const bad_sizes: List<Text> = [
+  "0", ".5", "5.", "5%", "12,5", "", "100.0001", "1.00000", "-5", "1e1",
+]
+
+test "a size in any other form is a wrong command line" with scenarios {
+  with_store("AB", () => {
+    for size in bad_sizes {
+      for command in ["buy s B A", "sell s A B"] {
+        outcome = run_command("{command} '{size}'")
+        expect outcome.exit_code == 2 and outcome.stderr.contains(percent.form)
+      }
+    }
+
+    expect output_of("stakes s") == "A\tB\n"
+  })
+}
+
+// In ten-thousandths of a percent. These often add up to a limit exactly, or miss it by one.
+table Amount | units: Int {
+  least      | 1
+  nearly_25  | 249_999
+  quarter    | 250_000
+  half       | 500_000
+  everything | 1_000_000
+}
+
+data Deal { is_sale: Bool, owner: Trader, company: Trader, amount: Amount? }
+
+fn Deal.fields(self) -> List<Text> {
+  var fields: List<Text> = [if @is_sale { "sell" } else { "buy" }, @owner.name, @company.name]
+  if @amount is some(amount) { fields.push(as_percent(amount.units)) }
+  fields
+}
+
+// Returns what the deal should print, or why it should be refused.
+fn Deal.make(self, edit model: Model) -> CommandResult {
+  (owner, company, size) = (@owner.name, @company.name, @amount?.units)
+  newcomers = Set.of([owner, company]).count(name => not model.companies.has(name))
+  was = model.groups().size + newcomers
+  refusal = if @is_sale {
+    model.try_to_sell(owner, company, size)
+  } else {
+    model.try_to_buy(owner, company, size)
+  }
+
+  if refusal is some(message) { return failure(1, message) }
+  now = model.groups().size
+  if now < was {
+    return CommandResult { stdout: "fused {was - now + 1} groups into one\n" }
+  }
+
+  if now > was {
+    return CommandResult { stdout: "divided one group into {now - was + 1}\n" }
+  }
+
+  CommandResult { stdout: "no regrouping\n" }
+}
+
+test "trades with and without sizes agree with the model" (deals: List<Deal>) with scenarios {
+  set_time_limit(120s)
+  with_store("", () => {
+    var model = Model {}
+    for deal in deals {
+      fields = deal.fields()
+      expect run_command("{fields[0]} s {fields[1..].join(" ")}") == deal.make(edit model)
+      expect output_of("stakes s") == as_lines(model.stake_lines())
+    }
+
+    expect output_of("counts s") == as_lines(model.counts().map(((a, b, n)) => "{a}\t{b}\t{n}"))
+    expect output_of("check s") == "ok\n"
+  })
+}
+
+// ## Stores and command lines
+
 // The first version made this store, which has no copy of its seal. Don't make it again to get this
 // test to pass, since a change to the layout or to a hash function would misread real stores too.
 const golden_pages: [u8] = embed "golden/pages"
@@ -296,6 +419,17 @@ test "a store from the first version can still be read and changed" with scenari
     expect output_of("check s") == "ok\n" and output_of("list s") == "Acme Ltd\tBolt\n"
     expect output_of("counts s") == "Acme Ltd\tCrane\t2\nCrane\tDelta\t1\n"
     expect output_of("buy s Delta Bolt") == "fused 3 groups into one\n"
+    expect output_of("check s") == "ok\n"
+  })
+}
+
+test "the stakes in a store from before sizes are unsized" with scenarios {
+  scenarios.run(main, autostart: false, () => {
+    write_file("s/pages", golden_pages)
+    write_file("s/journal", golden_journal)
+    expect run_command("sell s Crane Delta 1") == failure(1, "Crane's stake in Delta has no size")
+    _ = output_of("buy s Echo Delta 100")
+    expect output_of("stakes s").ends_with("Crane\tDelta\nEcho\tDelta\t100\n")
     expect output_of("check s") == "ok\n"
   })
 }
@@ -423,6 +557,13 @@ test "two commands at once act as if one ran after the other" with scenarios {
   (first, second) = (each(Concurrent.all), each(Concurrent.all))
   with_store("AB BC CA CD", () => {
     check_concurrent(first.arguments, second.arguments, reads: state_reports)
+  })
+}
+
+test "two purchases at once can't take a company over 100%" with scenarios {
+  set_time_limit(120s)
+  with_store("AB", () => {
+    check_concurrent("buy s C B 60", each("buy s D B 60", "buy s C B 40"), reads: state_reports)
   })
 }
 

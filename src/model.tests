@@ -1,5 +1,9 @@
 // The spec, worked out slowly from the stakes alone. It calls nothing of the program's.
-pub data Model { companies: Set<Text> = Set(), stakes: Set<(Text, Text)> = Set() }
+pub data Model {
+  companies: Set<Text> = Set(),
+  stakes: Set<(Text, Text)> = Set(),
+  sizes: Map<(Text, Text), Int> = Map(),  // in ten-thousandths of a percent
+}
 
 pub fn Model.buy(edit self, owner: Str, company: Str) {
   @companies.add(owner)
@@ -7,7 +11,61 @@ pub fn Model.buy(edit self, owner: Str, company: Str) {
   @stakes.add((owner, company))
 }
 
-pub fn Model.sell(edit self, owner: Str, company: Str) { @stakes.swap_remove((owner, company)) }
+pub fn Model.sell(edit self, owner: Str, company: Str) {
+  @stakes.swap_remove((owner, company))
+  _ = @sizes.swap_remove((owner, company))
+}
+
+pub fn as_percent(size: Int) -> Text {
+  var text = "{size / 10_000}.{(size % 10_000).zero_pad(4)}"
+  while text.ends_with("0") { text.truncate(text.size - 1) }
+  text.trim_suffix(".")
+}
+
+// Makes the purchase, or returns why it's refused.
+pub fn Model.try_to_buy(edit self, owner: Str, company: Str, size: Int?) -> Text? {
+  if @stakes.has((owner, company)) and not (@sizes.has((owner, company)) and size is not none) {
+    return "{owner} already holds a stake in {company}"
+  }
+
+  if size is some(bought) {
+    total = bought + @sizes.map(((_, held), each) => if held == company { each } else { 0 }).sum()
+    if total > 1_000_000 {
+      return "the stakes in {company} would total {as_percent(total)}%"
+    }
+
+    @sizes.get_or_insert((owner, company), 0) += bought
+  }
+
+  @buy(owner, company)
+  none
+}
+
+// Makes the sale, or returns why it's refused.
+pub fn Model.try_to_sell(edit self, owner: Str, company: Str, size: Int?) -> Text? {
+  for name in [owner, company] {
+    if not @companies.has(name) { return "no company is named {name}" }
+  }
+
+  if not @stakes.has((owner, company)) { return "{owner} holds no stake in {company}" }
+  if size is some(sold) {
+    held = @sizes.get((owner, company)) else return "{owner}'s stake in {company} has no size"
+    if sold > held { return "{owner} holds only {as_percent(held)}% of {company}" }
+    @sizes[(owner, company)] = held - sold
+    if sold < held { return none }
+  }
+
+  @sell(owner, company)
+  none
+}
+
+fn Model.size_field(self, owner: Str, company: Str) -> Text {
+  if @sizes.get((owner, company)) is some(size) { "\t{as_percent(size)}" } else { "" }
+}
+
+pub fn Model.stake_lines(self) -> List<Text> {
+  @stakes.keys().sorted().map(((a, b)) => "{a}\t{b}{@size_field(a, b)}")
+}
 
 fn Model.reached_from(self, start: Str) -> Set<Text> {
   var reached = Set<Text>()

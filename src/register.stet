@@ -10,16 +10,27 @@ import ./layout { CompanyId }
 import ./ledger { Ledger, is_before }
 import ./names { Name }
 import ./order
+import ./percent { Percent, Points, points_in, whole }
 import ./routes { Stake, holds, reaches }
 import ./storage/pager { Pager }
 
-pub type Refusal = already_held(Text, Text) | not_held(Text, Text) | unknown(Text)
+pub type Refusal =
+  | already_held(Text, Text)
+  | not_held(Text, Text)
+  | unknown(Text)
+  | oversubscribed(Text, Points)
+  | holds_less(Text, Text, Percent)
+  | has_no_size(Text, Text)
 
 pub fn Refusal.message(self) -> Text {
   match self {
     :already_held(owner, company) => "{owner} already holds a stake in {company}"
     :not_held(owner, company) => "{owner} holds no stake in {company}"
     :unknown(name) => "no company is named {name}"
+    :oversubscribed(company, total) =>
+      "the stakes in {company} would total {percent.printed(total)}%"
+    :holds_less(owner, company, held) => "{owner} holds only {held}% of {company}"
+    :has_no_size(owner, company) => "{owner}'s stake in {company} has no size"
   }
 }
 
@@ -48,12 +59,13 @@ fn find_or_add(edit books: Books, edit pager: Pager, name: Name, is_owner: Bool)
   company
 }
 
-// Records a stake, and adds either company if it's new.
+// Records a stake, or adds to a sized one. It adds either company if it's new.
 pub fn buy(
   edit books: Books,
   edit pager: Pager,
   owner_name: Name,
   company_name: Name,
+  size: Percent? = none,
 ) -> Regrouping {
   spec was = old books.ledger
   proved require if books.agrees { was.is_right() }
@@ -75,10 +87,23 @@ pub fn buy(
 
   owner = find_or_add(edit books, edit pager, owner_name, is_owner: true)
   company = find_or_add(edit books, edit pager, company_name, is_owner: false)
-  spec start = books.ledger
-  if not books.add_stake(edit pager, owner, company) {
+  held = books.holding(edit pager, owner, company)
+  if held is :unsized or (held is :sized(_) and size is none) {
     fail Refusal.already_held(owner_name, company_name)
   }
+
+  if size is some(bought) {
+    total = books.total_in(edit pager, company) + bought.points
+    if total > whole { fail Refusal.oversubscribed(company_name, total) }
+    if held is :sized(had) {
+      books.set_size(edit pager, owner, company, Percent { points: had.points + bought.points })
+      return :unchanged
+    }
+  }
+
+  spec start = books.ledger
+  books.add_stake(edit pager, owner, company)
+  if size is not none { books.set_size(edit pager, owner, company, size) }
 
   (source, target) = (books.group_of(edit pager, owner), books.group_of(edit pager, company))
   books.count_stake(edit pager, source, target)
@@ -91,12 +116,13 @@ pub fn buy(
   :fused(parts else return :unchanged)
 }
 
-// Removes a stake. Both companies stay in the register.
+// Sells that much of a stake, or with no size, all of it. Both companies stay in the register.
 pub fn sell(
   edit books: Books,
   edit pager: Pager,
   owner_name: Name,
   company_name: Name,
+  size: Percent? = none,
 ) -> Regrouping {
   spec was = old books.ledger
   spec stake = Stake { owner: was.id(owner_name), company: was.id(company_name) }
@@ -154,10 +180,19 @@ pub fn sell(
 
   owner = books.find_company(edit pager, owner_name) else fail Refusal.unknown(owner_name)
   company = books.find_company(edit pager, company_name) else fail Refusal.unknown(company_name)
-  if not books.remove_stake(edit pager, owner, company) {
-    fail Refusal.not_held(owner_name, company_name)
+  match books.holding(edit pager, owner, company) {
+    :nothing => fail Refusal.not_held(owner_name, company_name)
+    :unsized => if size is not none { fail Refusal.has_no_size(owner_name, company_name) }
+    :sized(had) => {
+      sold = size else had
+      if sold.points > had.points { fail Refusal.holds_less(owner_name, company_name, had) }
+      left = Percent.of(had.points - sold.points)
+      books.set_size(edit pager, owner, company, left)
+      if left is not none { return :unchanged }
+    }
   }
 
+  books.remove_stake(edit pager, owner, company)
   (source, target) = (books.group_of(edit pager, owner), books.group_of(edit pager, company))
   books.uncount_stake(edit pager, source, target)
   proof if books.agrees { sale_breaks_one_group(was, books.ledger, stake) }

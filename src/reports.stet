@@ -5,7 +5,9 @@ import ./layout { GroupId, companies, group_table, links, stakes }
 import ./names { Name, all_companies, name_of }
 import ./order
 import ./register { Refusal }
+import ./sizes
 import ./storage/pager { Pager }
+import ./storage/records { Id }
 
 fn sorted_lines(take lines: List<Text>) -> Text {
   lines.sort()
@@ -14,13 +16,19 @@ fn sorted_lines(take lines: List<Text>) -> Text {
   text
 }
 
-// A line for each stake, with its owner and its company.
+// What ends a stake's line: a tab and its size, or nothing if it's unsized.
+fn size_field(edit pager: Pager, stake: Id) -> Text {
+  if sizes.size_of(edit pager, stake) is some(size) { "\t{size}" } else { "" }
+}
+
+// A line for each stake, with its owner, its company and any size.
 pub fn all_stakes(edit pager: Pager) -> Text {
   var lines = List<Text>()
   for owner in all_companies(edit pager) {
     owner_name = name_of(edit pager, owner)
-    for company in stakes.forward.neighbors(edit pager, owner) {
-      lines.push("{owner_name}\t{name_of(edit pager, company)}")
+    for stake in stakes.forward.chain.items(edit pager, owner) {
+      company_name = name_of(edit pager, stakes.target(edit pager, stake))
+      lines.push("{owner_name}\t{company_name}{size_field(edit pager, stake)}")
     }
   }
 
