@@ -1,8 +1,9 @@
-// A list of trades to make in one commit. Each line has `buy` or `sell`, an owner and a company,
-// with tabs between them, and ends in LF or CR LF.
+// A list of trades to make in one commit. Each line has `buy` or `sell`, an owner, a company and
+// perhaps a size, with tabs between them, and ends in LF or CR LF.
 import ./books { Books }
 import ./ledger
 import ./names { Name, is_name }
+import ./percent { Percent }
 import ./register { Refusal }
 import ./storage/pager { Pager }
 
@@ -10,13 +11,14 @@ pub data BadLine { number: Int, problem: Text }
 pub data Summary { bought: Int = 0, sold: Int = 0, fusions: Int = 0, divisions: Int = 0 }
 
 type Verb = buy | sell
-data Trade { verb: Verb, owner: Name, company: Name }
+data Trade { verb: Verb, owner: Name, company: Name, size: Percent? }
 
 table Mistake | message: Str {
   no_line_end | "it has no line end, so the input may have been cut off"
   not_utf8    | "it isn't UTF-8"
   bad_shape   | "expected buy or sell, an owner and a company, with tabs between them"
   bad_name    | "a name must not be empty, have control characters, or begin or end with a space"
+  bad_size    | "a size must be above 0 and at most 100, in digits with up to four after a point"
 }
 
 const byte_order_mark = "\u{feff}"
@@ -26,9 +28,14 @@ spec fn lines_of(input: [u8]) -> List<List<u8>> {
   (input.strip_prefix(byte_order_mark) else input).line_list()
 }
 
-spec fn Trade.as_line(self) -> [u8] {
+// A size has many spellings, so a trade with one may be written in many ways.
+spec fn Trade.is_written_as(self, line: [u8]) -> Bool {
   word = if @verb is :buy { "buy" } else { "sell" }
-  word.bytes + ['\t'] + @owner.bytes + ['\t'] + @company.bytes
+  start = word.bytes + ['\t'] + @owner.bytes + ['\t'] + @company.bytes
+  if @size is none { return line == start }
+  line.size > start.size
+    and line[..start.size + 1] == start + ['\t']
+    and percent.parse(line[start.size + 1..]) == @size
 }
 
 // The lines that should each hold a trade.
@@ -61,13 +68,17 @@ spec fn BadLine.is_first_in(self, input: [u8]) -> Bool {
 }
 
 fn parse(line: [u8]) -> Trade {
-  claim if succeeds { result.as_line() == line }
+  claim if succeeds { result.is_written_as(line) }
 
   text = line.utf8() else fail Mistake.not_utf8
-  [word, owner, company] = text.split('\t').list() else fail Mistake.bad_shape
+  fields = text.split('\t').list()
+  if fields.size > 4 { fail Mistake.bad_shape }
+  [word, owner, company, ..] = fields else fail Mistake.bad_shape
   verb = Verb.from_name(word) else fail Mistake.bad_shape
   if not is_name(owner) or not is_name(company) { fail Mistake.bad_name }
-  Trade { verb, owner, company }
+  written = fields.get(3) else return Trade { verb, owner, company, size: none }
+  size = percent.parse(written) else fail Mistake.bad_size
+  Trade { verb, owner, company, size }
 }
 
 fn Summary.make_trade(edit self, edit books: Books, edit pager: Pager, trade: Trade) {
@@ -75,9 +86,12 @@ fn Summary.make_trade(edit self, edit books: Books, edit pager: Pager, trade: Tr
   claim if succeeds and books.agrees { books.ledger.is_right() }
 
   // It makes and counts this trade once, and no other.
-  claim before register.buy(_, _, owner, company) { trade == Trade { verb: :buy, owner, company } }
-  claim before register.sell(_, _, owner, company) {
-    trade == Trade { verb: :sell, owner, company }
+  claim before register.buy(_, _, owner, company, size) {
+    trade == Trade { verb: :buy, owner, company, size }
+  }
+
+  claim before register.sell(_, _, owner, company, size) {
+    trade == Trade { verb: :sell, owner, company, size }
   }
 
   claim if succeeds { register.buy.calls.size + register.sell.calls.size == 1 }
@@ -91,8 +105,8 @@ fn Summary.make_trade(edit self, edit books: Books, edit pager: Pager, trade: Tr
   }
 
   regrouping = match trade.verb {
-    :buy => register.buy(edit books, edit pager, trade.owner, trade.company)
-    :sell => register.sell(edit books, edit pager, trade.owner, trade.company)
+    :buy => register.buy(edit books, edit pager, trade.owner, trade.company, trade.size)
+    :sell => register.sell(edit books, edit pager, trade.owner, trade.company, trade.size)
   }
 
   if trade.verb is :buy { @bought += 1 } else { @sold += 1 }
@@ -112,7 +126,8 @@ pub fn apply(edit books: Books, edit pager: Pager, input: [u8]) -> Summary {
 
   // It makes every trade that's listed, in order, and no other.
   claim before Summary.make_trade(_, _, _, trade) {
-    listed_on(lines_of(input)).get(Summary.make_trade.calls.size) == trade.as_line()
+    listed_on(lines_of(input)).get(Summary.make_trade.calls.size) is some(line)
+      and trade.is_written_as(line)
   }
 
   claim if succeeds {

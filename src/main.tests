@@ -103,7 +103,7 @@ test "one bad line cancels all the trades" with scenarios {
       "buy\tA\t",
       "a name must not be empty, have control characters, or begin or end with a space",
     )
-    for line in ["buy A C", "own\tA\tC", "buy\tA\tC\tD"] {
+    for line in ["buy A C", "own\tA\tC", "buy\tA\tC\t5\t5", "buy\tA\tC\t5\t"] {
       expect_line_refused(
         line,
         "expected buy or sell, an owner and a company, with tabs between them",
@@ -405,6 +405,52 @@ test "trades with and without sizes agree with the model" (deals: List<Deal>) wi
   })
 }
 
+test "a size in any other form is a bad line" with scenarios {
+  with_store("AB", () => {
+    for size in bad_sizes + ["D"] {
+      for trade in ["buy\tA\tC", "sell\tA\tB"] {
+        expect_line_refused("{trade}\t{size}", "a size {percent.form}")
+      }
+    }
+  })
+}
+
+test "a later sale doesn't excuse a purchase that goes over 100%" with scenarios {
+  with_store("", () => {
+    expect run_command("apply s", input: "buy\tA\tB\t60\nbuy\tC\tB\t50\nsell\tA\tB\t10\n")
+      == failure(1, "line 2: the stakes in B would total 110%")
+    expect output_of("apply s", "buy\tA\tB\t60\r\nsell\tA\tB\t10\r\nbuy\tC\tB\t50\r\n")
+      == "2 bought, 1 sold, 0 fusions, 0 divisions\n"
+
+    // Cut off, 25 would be a good size too.
+    expect run_command("apply s", input: "sell\tA\tB\t2") == failure(1, "line 1: {no_line_end}")
+    expect output_of("stakes s") == "A\tB\t50\nC\tB\t50\n"
+  })
+}
+
+test "a list with sizes does what its trades would do in turn" (deals: List<Deal>) with scenarios {
+  with_store("", () => {
+    var model = Model {}, summary = Summary {}, lines = List<Text>()
+    for deal in deals {
+      line = deal.fields().join("\t")
+      outcome = deal.make(edit model)
+      if outcome.stderr.strip_prefix("circles: ") is some(refusal) {
+        expect run_command("apply s", input: as_lines(lines + [line]))
+          == failure(1, "line {lines.size + 1}: {refusal.trim()}")
+        continue
+      }
+
+      lines.push(line)
+      if deal.is_sale { summary.sold += 1 } else { summary.bought += 1 }
+      summary.fusions += Int(outcome.stdout.starts_with("fused"))
+      summary.divisions += Int(outcome.stdout.starts_with("divided"))
+    }
+
+    expect output_of("apply s", as_lines(lines)) == summarize(summary)
+    expect output_of("stakes s") == as_lines(model.stake_lines())
+  })
+}
+
 // ## Stores and command lines
 
 // The first version made this store, which has no copy of its seal. Don't make it again to get this
@@ -480,6 +526,7 @@ table Change | arguments: Str            | input: Str {
   fusion     | "buy s D A"               | ""
   division   | "sell s C A"              | ""
   spilled    | "--cache-pages 8 apply s" | "sell\tC\tA\nbuy\tD\tB\nbuy\tE\tA\n"
+  sized      | "buy s D A 60"            | ""
 }
 
 test "whatever fails, a change is saved whole or not at all" with scenarios {
