@@ -46,6 +46,7 @@ type Command =
   | list(store: cli.File)  // list every group of two or more
   | counts(store: cli.File)  // list the number of stakes between groups
   | stakes(store: cli.File)  // list every stake
+  | owners(store: cli.File, company: Name)  // list this company's direct owners
   | stats(store: cli.File)  // count the companies, stakes, groups and links
   | check(store: cli.File)  // read everything, and test it against the rules
 
@@ -103,6 +104,8 @@ fn run(command: Command, cache: CacheSize) -> Text {
     :list(store) => pager.view(store.path(), cache, reports.all_circles)
     :counts(store) => pager.view(store.path(), cache, reports.all_counts)
     :stakes(store) => pager.view(store.path(), cache, reports.all_stakes)
+    :owners(store, company) =>
+      pager.view(store.path(), cache, (edit pages) => reports.owners(edit pages, company))
     :stats(store) => pager.view(store.path(), cache, reports.totals)
     :check(store) => {
       pager.view(store.path(), cache, audit.check)

@@ -332,6 +332,15 @@ test "a stake goes when nothing is left of it, and leaves no size behind" with s
   })
 }
 
+test "owners lists the direct owners by name, with their sizes" with scenarios {
+  with_store("ZA", () => {
+    _ = output_of("apply s", "buy\tA Ltd\tB\t0.50\nbuy\tC\tB\nbuy\tA\tB\t25\nbuy\tB\tB\t1\n")
+    expect output_of("owners s B") == "A\t25\nA Ltd\t0.5\nB\t1\nC\n"
+    expect output_of("owners s Z") == ""
+    expect run_command("owners s Y") == failure(1, "no company is named Y")
+  })
+}
+
 const bad_sizes: List<Text> = [
   "0", ".5", "5.", "5%", "12,5", "", "100.0001", "1.00000", "-5", "1e1",
 ]
@@ -398,6 +407,10 @@ test "trades with and without sizes agree with the model" (deals: List<Deal>) wi
       fields = deal.fields()
       expect run_command("{fields[0]} s {fields[1..].join(" ")}") == deal.make(edit model)
       expect output_of("stakes s") == as_lines(model.stake_lines())
+    }
+
+    for company in model.companies {
+      expect output_of("owners s {company}") == as_lines(model.owner_lines(company))
     }
 
     expect output_of("counts s") == as_lines(model.counts().map(((a, b, n)) => "{a}\t{b}\t{n}"))
@@ -675,7 +688,7 @@ test "a damaged store says what's wrong, and isn't written to" with scenarios {
 
 const store_commands: List<Text> = [
   "buy s A C", "sell s A B", "apply s", "group s A", "together s A B", "list s", "counts s",
-  "stakes s", "stats s", "check s",
+  "stakes s", "stats s", "check s", "owners s A",
 ]
 
 fn store_files() -> List<List<u8>?> {

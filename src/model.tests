@@ -100,3 +100,8 @@ pub fn Model.counts(self) -> List<(Text, Text, Int)> {
 
   counts.map(((source, target), count) => (source, target, count)).sorted()
 }
+
+pub fn Model.owner_lines(self, company: Str) -> List<Text> {
+  owners = @companies.keys().sorted().filter(owner => @stakes.has((owner, company)))
+  owners.map(owner => owner + @size_field(owner, company))
+}

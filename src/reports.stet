@@ -1,7 +1,7 @@
 // Answers to questions about a register. Fields are separated by tabs. Everything is sorted by
 // name, so an answer depends only on the companies and stakes, and not on how they came about.
 import ./groups { group_of }
-import ./layout { GroupId, companies, group_table, links, stakes }
+import ./layout { CompanyId, GroupId, companies, group_table, links, stakes }
 import ./names { Name, all_companies, name_of }
 import ./order
 import ./register { Refusal }
@@ -35,6 +35,19 @@ pub fn all_stakes(edit pager: Pager) -> Text {
   sorted_lines(lines)
 }
 
+// A line for each direct owner of this company, with any size.
+pub fn owners(edit pager: Pager, name: Name) -> Text {
+  company = company_named(edit pager, name)
+  sorted_lines(stakes.backward.chain.items(edit pager, company).map(stake => {
+    owner = stakes.source(edit pager, stake)
+    name_of(edit pager, owner) + size_field(edit pager, stake)
+  }))
+}
+
+fn company_named(edit pager: Pager, name: Name) -> CompanyId {
+  names.find_company(edit pager, name) else fail Refusal.unknown(name)
+}
+
 fn member_names(edit pager: Pager, group: GroupId) -> List<Text> {
   groups.members_of(edit pager, group).map(member => name_of(edit pager, member))
 }
@@ -46,7 +59,7 @@ pub fn group_members(edit pager: Pager, name: Name) -> Text {
 }
 
 fn group_named_by(edit pager: Pager, member: Name) -> GroupId {
-  company = names.find_company(edit pager, member) else fail Refusal.unknown(member)
+  company = company_named(edit pager, member)
   group_of(edit pager, company)
 }
 
