@@ -1,4 +1,5 @@
-// Reads a whole store, and checks its pages, its lists and indexes, and then its groups and counts.
+// Reads a whole store, and checks its pages, its lists and indexes, its sizes, and then its groups
+// and counts.
 import ./edges { Edges }
 import ./groups
 import ./layout {
@@ -6,6 +7,8 @@ import ./layout {
 }
 import ./names
 import ./order
+import ./percent { Points }
+import ./sizes
 import ./storage/damage { Damage }
 import ./storage/pager { Pager }
 import ./storage/records { Chain, Id }
@@ -32,8 +35,10 @@ pub fn check(edit pager: Pager) {
   group_ranks = read_order(edit pager)
   ranks = read_members(edit pager, companies, group_ranks)
 
-  held = read_edges(edit pager, stakes, companies)
-    .map(edge => routes.Stake { owner: edge.source - 1, company: edge.target - 1 })
+  records = read_edges(edit pager, stakes, companies)
+  check_sizes(edit pager, companies, records)
+
+  held = records.map(edge => routes.Stake { owner: edge.source - 1, company: edge.target - 1 })
   var counts = Counts()
   for link in read_edges(edit pager, links, group_ranks.keys()) {
     counts[(group_ranks[link.source], group_ranks[link.target])] =
@@ -49,6 +54,23 @@ fn check_names(edit pager: Pager, companies: [CompanyId]) {
     name = names.name_of(edit pager, company)
     is_found = names.is_name(name) and names.find_company(edit pager, name) == company
     insist(is_found, "a company can't be found by its name")
+  }
+}
+
+// Reading a size tests its range.
+fn check_sizes(edit pager: Pager, companies: [CompanyId], held: [Edge]) {
+  var totals = List<Points>.filled(companies.size, 0)
+  for stake in held {
+    totals[stake.target - 1] += percent.points_in(sizes.size_of(edit pager, stake.id))
+  }
+
+  for company in companies {
+    total = totals[company - 1]
+    insist(total <= percent.whole, "the stakes in a company total more than 100%")
+    insist(
+      total == sizes.total_in(edit pager, company),
+      "a company's total doesn't match its stakes",
+    )
   }
 }
 

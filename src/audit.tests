@@ -52,3 +52,20 @@ test "one wrong word in the structure is found" {
   )
   expect_found(problem, (edit pager) => field.set(edit pager, id, value))
 }
+
+// Stakes 3 and 4 are those in company 3.
+test "sizes that are out of range, over 100% in all, or not in their total are found" {
+  (first, second, total, problem) = each(
+    (1_000_001, 0, 1_000_001, "a stake's size is out of range"),
+    (0xffff_ffff, 1, 0, "a stake's size is out of range"),
+    (600_000, 400_001, 1_000_001, "the stakes in a company total more than 100%"),
+    (600_000, 400_001, 1_000_000, "the stakes in a company total more than 100%"),
+    (600_000, 400_000, 999_999, "a company's total doesn't match its stakes"),
+    (0, 0, 1, "a company's total doesn't match its stakes"),
+  )
+  expect_found(problem, (edit pager) => {
+    layout.stake_size.set(edit pager, 3, u32(first))
+    layout.stake_size.set(edit pager, 4, u32(second))
+    layout.company_total.set(edit pager, 3, u32(total))
+  })
+}
