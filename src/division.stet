@@ -122,7 +122,7 @@ fn read_holdings(edit books: Books, edit pager: Pager, members: [CompanyId]) -> 
   holdings
 }
 
-fn number_members(members: [CompanyId]) -> Map<CompanyId, u32> {
+pub fn number_members(members: [CompanyId]) -> Map<CompanyId, u32> {
   claim every member in members { result.has(member) }
   claim every member, number in result { members.get(number) == member }
 

@@ -40,17 +40,23 @@ type Command =
   | buy(store: cli.File, owner: Name, company: Name, percent: Percent?)
   // remove all or part of one
   | sell(store: cli.File, owner: Name, company: Name, percent: Percent?)
-  | apply(store: cli.File, file: cli.File?)  // make a list of trades in one commit
-  | group(store: cli.File, company: Name)  // list the companies in this one's group
-  | together(store: cli.File, first: Name, second: Name)  // say whether they share a group
-  | list(store: cli.File)  // list every group of two or more
-  | counts(store: cli.File)  // list the number of stakes between groups
-  | stakes(store: cli.File)  // list every stake
+  | apply(store: cli.File, file: cli.File?)           // make a list of trades in one commit
+  | group(store: cli.File, company: Name, Threshold)  // list the companies in this one's group
+  // say whether they share a group
+  | together(store: cli.File, first: Name, second: Name, Threshold)
+  | list(store: cli.File, Threshold)        // list every group of two or more
+  | counts(store: cli.File)                 // list the number of stakes between groups
+  | stakes(store: cli.File)                 // list every stake
   | owners(store: cli.File, company: Name)  // list this company's direct owners
-  | stats(store: cli.File)  // count the companies, stakes, groups and links
-  | check(store: cli.File)  // read everything, and test it against the rules
+  | stats(store: cli.File)                  // count the companies, stakes, groups and links
+  | check(store: cli.File)                  // read everything, and test it against the rules
+
+data Threshold {
+  at_least: Percent?,  // count only the stakes of this size or more, and the unsized ones
+}
 
 Options is cli.Cli { command as "COMMAND" }
+Threshold is cli.Cli { at_least as "--at-least PERCENT" }
 
 table Exit    | code: u8 {
   refused     | 1
@@ -97,11 +103,15 @@ fn run(command: Command, cache: CacheSize) -> Text {
         batch.apply(edit books, edit pages, input)
       }))
     }
-    :group(store, company) =>
-      pager.view(store.path(), cache, (edit pages) => reports.group_members(edit pages, company))
-    :together(store, a, b) =>
-      pager.view(store.path(), cache, (edit pages) => reports.are_together(edit pages, a, b))
-    :list(store) => pager.view(store.path(), cache, reports.all_circles)
+    :group(store, company, threshold) => pager.view(store.path(), cache, (edit pages) => {
+      reports.group_members(edit pages, company, threshold.at_least)
+    })
+    :together(store, a, b, threshold) => pager.view(store.path(), cache, (edit pages) => {
+      reports.are_together(edit pages, a, b, threshold.at_least)
+    })
+    :list(store, threshold) => pager.view(store.path(), cache, (edit pages) => {
+      reports.all_circles(edit pages, threshold.at_least)
+    })
     :counts(store) => pager.view(store.path(), cache, reports.all_counts)
     :stakes(store) => pager.view(store.path(), cache, reports.all_stakes)
     :owners(store, company) =>

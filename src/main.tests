@@ -348,7 +348,13 @@ const bad_sizes: List<Text> = [
 test "a size in any other form is a wrong command line" with scenarios {
   with_store("AB", () => {
     for size in bad_sizes {
-      for command in ["buy s B A", "sell s A B"] {
+      for command in [
+        "buy s B A",
+        "sell s A B",
+        "list s --at-least",
+        "group s A --at-least",
+        "together s A B --at-least",
+      ] {
         outcome = run_command("{command} '{size}'")
         expect outcome.exit_code == 2 and outcome.stderr.contains(percent.form)
       }
@@ -461,6 +467,51 @@ test "a list with sizes does what its trades would do in turn" (deals: List<Deal
 
     expect output_of("apply s", as_lines(lines)) == summarize(summary)
     expect output_of("stakes s") == as_lines(model.stake_lines())
+  })
+}
+
+const ticket_trades = "buy\tAcme\tBolt\t60\nbuy\tBolt\tCrane\t20.5\nbuy\tBolt\tCrane\t4.50\n"
+  + "buy\tCrane\tAcme\t30\nbuy\tCrane\tFund\t0.1\nbuy\tFund\tBolt\t0.2\nbuy\tDelta\tAcme\n"
+  + "buy\tAcme\tDelta\t24.9999\nbuy\tEcho\tBolt\t39.8\nsell\tCrane\tAcme\t5\n"
+  + "buy\tEcho\tDelta\t51\nbuy\tDelta\tEcho\t100\nsell\tDelta\tEcho\nbuy\tDelta\tEcho\n"
+
+test "a register with sizes, from its first list to its reports" with scenarios {
+  with_store("", () => {
+    expect output_of("apply s", ticket_trades) == "12 bought, 2 sold, 5 fusions, 1 division\n"
+    expect run_command("buy s Gale Bolt 0.0001")
+      == failure(1, "the stakes in Bolt would total 100.0001%")
+    expect output_of("list s --at-least 25") == "Acme\tBolt\tCrane\nDelta\tEcho\n"
+    trades = "sell\tEcho\tBolt\t9.8\nbuy\tGale\tBolt\t9.8\nsell\tAcme\tBolt\t60.5\n"
+    expect run_command("apply s", input: trades)
+      == failure(1, "line 3: Acme holds only 60% of Bolt")
+    expect output_of("sell s Fund Bolt 0.20") == "divided one group into 2\n"
+    expect output_of("owners s Acme") == "Crane\t25\nDelta\n"
+    expect output_of("stakes s")
+      == "Acme\tBolt\t60\nAcme\tDelta\t24.9999\nBolt\tCrane\t25\nCrane\tAcme\t25\nCrane\tFund\t0.1\n"
+        + "Delta\tAcme\nDelta\tEcho\nEcho\tBolt\t39.8\nEcho\tDelta\t51\n"
+  })
+}
+
+test "a threshold judges each stake alone, keeps the unsized ones and changes nothing"
+    with scenarios {
+  with_store("", () => {
+    _ = output_of("apply s", ticket_trades)
+    files = store_files()
+    expect output_of("list s") == "Acme\tBolt\tCrane\tDelta\tEcho\tFund\n"
+    expect output_of("list s --at-least 24.9999") == "Acme\tBolt\tCrane\tDelta\tEcho\n"
+    expect output_of("list s --at-least 25.0001") == "Delta\tEcho\n"
+    expect output_of("list s --at-least 100") == ""
+    expect output_of("group s Crane --at-least 25") == "Acme\nBolt\nCrane\n"
+    expect output_of("group --at-least 25 s Fund") == "Fund\n"
+    expect output_of("together s Acme Delta --at-least 24.9999") == "yes\n"
+    expect output_of("together s Acme Delta --at-least 25") == "no\n"
+    expect output_of("together s Fund Fund --at-least 100") == "yes\n"
+    for question in ["group s Z", "together s Acme Z", "together s Z Y"] {
+      expect run_command("{question} --at-least 1") == failure(1, "no company is named Z")
+    }
+
+    expect run_command("counts s --at-least 1").exit_code == 2
+    expect store_files() == files
   })
 }
 
@@ -687,8 +738,18 @@ test "a damaged store says what's wrong, and isn't written to" with scenarios {
 }
 
 const store_commands: List<Text> = [
-  "buy s A C", "sell s A B", "apply s", "group s A", "together s A B", "list s", "counts s",
-  "stakes s", "stats s", "check s", "owners s A",
+  "buy s A C",
+  "sell s A B",
+  "apply s",
+  "group s A",
+  "together s A B",
+  "list s",
+  "counts s",
+  "stakes s",
+  "stats s",
+  "check s",
+  "owners s A",
+  "list s --at-least 1",
 ]
 
 fn store_files() -> List<List<u8>?> {

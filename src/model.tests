@@ -105,3 +105,13 @@ pub fn Model.owner_lines(self, company: Str) -> List<Text> {
   owners = @companies.keys().sorted().filter(owner => @stakes.has((owner, company)))
   owners.map(owner => owner + @size_field(owner, company))
 }
+
+// The same companies, with only the stakes of that size or more, and the unsized ones.
+pub fn Model.at_least(self, least: Int) -> Model {
+  var kept = copy self
+  for (owner, company), size in @sizes {
+    if size < least { kept.sell(owner, company) }
+  }
+
+  kept
+}

@@ -1,13 +1,16 @@
 // Answers to questions about a register. Fields are separated by tabs. Everything is sorted by
 // name, so an answer depends only on the companies and stakes, and not on how they came about.
+import ./books { Books }
 import ./groups { group_of }
 import ./layout { CompanyId, GroupId, companies, group_table, links, stakes }
 import ./names { Name, all_companies, name_of }
 import ./order
+import ./percent { Percent }
 import ./register { Refusal }
 import ./sizes
 import ./storage/pager { Pager }
 import ./storage/records { Id }
+import ./thresholds
 
 fn sorted_lines(take lines: List<Text>) -> Text {
   lines.sort()
@@ -48,33 +51,54 @@ fn company_named(edit pager: Pager, name: Name) -> CompanyId {
   names.find_company(edit pager, name) else fail Refusal.unknown(name)
 }
 
+fn names_of(edit pager: Pager, members: [CompanyId]) -> List<Text> {
+  members.map(member => name_of(edit pager, member))
+}
+
 fn member_names(edit pager: Pager, group: GroupId) -> List<Text> {
-  groups.members_of(edit pager, group).map(member => name_of(edit pager, member))
+  members = groups.members_of(edit pager, group)
+  names_of(edit pager, members)
 }
 
 // A line for each company in this one's group, including itself.
-pub fn group_members(edit pager: Pager, name: Name) -> Text {
-  group = group_named_by(edit pager, name)
-  sorted_lines(member_names(edit pager, group))
-}
-
-fn group_named_by(edit pager: Pager, member: Name) -> GroupId {
-  company = company_named(edit pager, member)
-  group_of(edit pager, company)
-}
-
-pub fn are_together(edit pager: Pager, first: Name, second: Name) -> Text {
-  if group_named_by(edit pager, first) == group_named_by(edit pager, second) {
-    "yes\n"
+pub fn group_members(edit pager: Pager, name: Name, at_least: Percent?) -> Text {
+  company = company_named(edit pager, name)
+  members = if at_least is some(least) {
+    var books = Books()
+    thresholds.group_with(edit books, edit pager, company, least)
   } else {
-    "no\n"
+    group = group_of(edit pager, company)
+    groups.members_of(edit pager, group)
   }
+
+  sorted_lines(names_of(edit pager, members))
+}
+
+pub fn are_together(edit pager: Pager, first: Name, second: Name, at_least: Percent?) -> Text {
+  (a, b) = (company_named(edit pager, first), company_named(edit pager, second))
+  share_group = if at_least is some(least) {
+    var books = Books()
+    thresholds.are_together(edit books, edit pager, a, b, least)
+  } else {
+    group_of(edit pager, a) == group_of(edit pager, b)
+  }
+
+  if share_group { "yes\n" } else { "no\n" }
 }
 
 // A line for each group of two or more, with its members.
-pub fn all_circles(edit pager: Pager) -> Text {
-  circles = order.all_groups(edit pager).filter(group => groups.size_of(edit pager, group) > 1)
-  sorted_lines(circles.map(group => member_names(edit pager, group).sorted().join("\t")))
+pub fn all_circles(edit pager: Pager, at_least: Percent?) -> Text {
+  ordinary = order.all_groups(edit pager).filter(group => groups.size_of(edit pager, group) > 1)
+  circles = if at_least is some(least) {
+    var books = Books()
+    ordinary
+      .flat_map(group => thresholds.groups_in(edit books, edit pager, group, least))
+      .filter(members => members.size > 1)
+  } else {
+    ordinary.map(group => groups.members_of(edit pager, group))
+  }
+
+  sorted_lines(circles.map(members => names_of(edit pager, members).sorted().join("\t")))
 }
 
 // A line for each group that holds stakes in another, with both groups and the number of stakes.

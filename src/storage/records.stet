@@ -113,3 +113,10 @@ pub fn Chain.items(self, edit pager: Pager, head: Id) -> List<Id> {
   while @after(edit pager, head, items.last()) is some(item) { items.push(item) }
   items
 }
+
+// Reads no further than it has to.
+pub fn Chain.is_longer_than(self, edit pager: Pager, head: Id, size: Size) -> Bool {
+  var item: Id? = none
+  for _ in 0..=size { item = @after(edit pager, head, item) else return false }
+  true
+}
