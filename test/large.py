@@ -16,6 +16,14 @@ def run(*arguments, lines=()):
     return done.stdout
 
 
+def run_within(seconds, *arguments, lines=()):
+    """The limits leave room for a slow machine, and none for quadratic time."""
+    started = time.monotonic()
+    output = run(*arguments, lines=lines)
+    assert time.monotonic() - started < seconds, arguments
+    return output
+
+
 def trades(verb, stakes):
     return [f"{verb}\t{owner}\t{company}\n" for owner, company in stakes]
 
@@ -94,6 +102,43 @@ def long_list():
     assert summary == "110,000 bought, 50,000 sold, 50,000 fusions, 40,000 divisions\n"
 
 
+def many_owners():
+    """Gives one company 100,000 owners, whose stakes come to exactly 100%."""
+    owners = sorted(f"Holder {number}" for number in range(100_000))
+    run("init", "owners")
+    run_within(20, "apply", "owners", lines=[f"buy\t{owner}\tBolt\t0.001\n" for owner in owners])
+    assert run("owners", "owners", "Bolt").splitlines() == [f"{owner}\t0.001" for owner in owners]
+    over = subprocess.run(
+        [PROGRAM, "buy", "owners", "Gale", "Bolt", "0.0001"], capture_output=True, text=True
+    )
+    assert over.returncode == 1
+    assert over.stderr == "circles: the stakes in Bolt would total 100.0001%\n"
+    assert run("check", "owners") == "ok\n"
+
+
+def thresholds():
+    """Tiny stakes join 500,000 companies in one group, and a fund outside it holds part of each."""
+    rng, count = random.Random(2), 500_000
+    sizes = {(f"c{at}", f"c{(at + 1) % count}"): "0.01" for at in range(count)}
+    for at in range(count):
+        for _ in range(2):
+            owner = (at + rng.randrange(-4, 5)) % count
+            sizes[f"c{owner}", f"c{at}"] = rng.choice(["24.9999", "25", "40", None])
+    sizes.update({("Fund", "Bank"): "50", ("Bank", "Fund"): "25"})
+    sizes.update({("Fund", f"c{at}"): "1" for at in range(count)})
+    lines = ["\t".join(filter(None, ["buy", *stake, size])) + "\n" for stake, size in sizes.items()]
+    run("init", "sized")
+    run("apply", "sized", lines=lines)
+
+    groups = plain_groups(pair for pair, size in sizes.items() if not size or float(size) >= 25)
+    listed = run_within(30, "list", "sized", "--at-least", "25").splitlines()
+    assert listed == sorted("\t".join(group) for group in groups if len(group) > 1)
+    largest = max(groups, key=len)
+    assert run("group", "sized", largest[0], "--at-least", "25").splitlines() == largest
+    assert run_within(2, "group", "sized", "Fund", "--at-least", "25") == "Bank\nFund\n"
+    assert run_within(2, "together", "sized", "c0", "Fund", "--at-least", "1") == "no\n"
+
+
 def killed_regrouping():
     """Kills the program part of the way through dividing and fusing one huge ring."""
     size = 300_000
@@ -119,4 +164,6 @@ def killed_regrouping():
 
 random_register()
 long_list()
+many_owners()
+thresholds()
 killed_regrouping()
