@@ -82,8 +82,8 @@ fn parse(line: [u8]) -> Trade {
 }
 
 fn Summary.make_trade(edit self, edit books: Books, edit pager: Pager, trade: Trade) {
-  proved require if books.agrees { books.ledger.is_right() }
-  claim if succeeds and books.agrees { books.ledger.is_right() }
+  proved require if books.agrees { books.ledger.is_right() and books.ledger.has_right_sizes() }
+  claim if succeeds and books.agrees { books.ledger.is_right() and books.ledger.has_right_sizes() }
 
   // It makes and counts this trade once, and no other.
   claim before register.buy(_, _, owner, company, size) {
@@ -119,9 +119,12 @@ fn Summary.make_trade(edit self, edit books: Books, edit pager: Pager, trade: Tr
 
 // Makes the trades in order. It fails at the first bad line, which abandons the whole change.
 pub fn apply(edit books: Books, edit pager: Pager, input: [u8]) -> Summary {
-  proved require if books.agrees { books.ledger.is_right() }
+  proved require if books.agrees { books.ledger.is_right() and books.ledger.has_right_sizes() }
   claim if succeeds and books.agrees {
-    books.ledger.is_right() and books.ledger.has_right_groups() and books.ledger.has_right_counts()
+    books.ledger.is_right()
+      and books.ledger.has_right_groups()
+      and books.ledger.has_right_counts()
+      and books.ledger.has_right_sizes()
   }
 
   // It makes every trade that's listed, in order, and no other.

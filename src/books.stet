@@ -29,7 +29,7 @@ pub unique type Books {
 // No code can read the ledger, so a trade does the same whichever one it's given. This is an empty
 // store's, and the claims hold for all of them, including the one for the store that's really open.
 pub fn Books.new() -> Books {
-  claim result.ledger.is_right()
+  claim result.ledger.is_right() and result.ledger.has_right_sizes()
 
   Books { ledger: proof_only(Ledger {}), agrees: proof_only(true) }
 }
@@ -225,17 +225,21 @@ pub fn Books.set_size(
   company: CompanyId,
   size: Percent?,
 ) {
-  proved require if @agrees { holds(@ledger.stakes, owner, company) }
+  spec was = old @ledger
+  spec ends = Stake { owner, company }
+  proved require if @agrees { holds(was.stakes, owner, company) }
+  claim if succeeds { identical(@ledger, Ledger { ..was, sizes: @ledger.sizes }) }
+  claim if succeeds and @agrees { @ledger.sizes.has_set(was.sizes, ends, size) }
 
   stake = stakes.find(edit pager, owner, company) else panic("only a stake that's held has a size")
   had = sizes.size_of(edit pager, stake)
-  @rely_on(proof_only(had == @ledger.sizes.of_stakes.get(Stake { owner, company })))
+  @rely_on(proof_only(had == @ledger.sizes.of_stakes.get(ends)))
   total = @total_in(edit pager, company) - points_in(had) + points_in(size)
   sizes.set_size(edit pager, stake, size)
   sizes.set_total(edit pager, company, total)
 
   spec next = Sizes {
-    of_stakes: @ledger.sizes.with_size(Stake { owner, company }, size),
+    of_stakes: @ledger.sizes.with_size(ends, size),
     totals: @ledger.sizes.totals.with_entry(company, total),
   }
 

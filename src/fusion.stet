@@ -112,7 +112,9 @@ pub fn absorb_stake(
   proved require if books.agrees { was.is_right_but_for_order(source, target) }
   claim if succeeds and books.agrees { old books.agrees }
   claim if succeeds {
-    identical(books.ledger.stakes, was.stakes) and identical(books.ledger.ids, was.ids)
+    identical(books.ledger.stakes, was.stakes)
+      and identical(books.ledger.sizes, was.sizes)
+      and identical(books.ledger.ids, was.ids)
   }
 
   claim if succeeds and books.agrees { books.ledger.is_right() }

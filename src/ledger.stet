@@ -2,7 +2,7 @@
 part proofs/ledger
 
 import ./layout { CompanyId, GroupId }
-import ./percent { Percent, Points }
+import ./percent { Percent, Points, points_in }
 import ./routes { Stake, holds, reaches }
 
 pub type Positions = SpecMap<GroupId, Int>
@@ -18,8 +18,36 @@ pub spec data Sizes {
 
 pub spec fn Sizes.total(self, company: CompanyId) -> Points { @totals.get(company) else 0 }
 
+// In ten-thousandths of a percent. It's 0 for just the stakes that are unsized or aren't held.
+pub spec fn Sizes.units_of(self, stake: Stake) -> Int {
+  if @of_stakes.get(stake) is some(size) { size.points.units } else { 0 }
+}
+
+// The sizes of the stakes in a company, added up afresh.
+pub spec fn Sizes.units_in(self, company: Int) -> Int {
+  @of_stakes.entry_list().sum(entry => {
+    if entry.key.company == company { entry.value.points.units } else { 0 }
+  })
+}
+
+// Whether one stake's size has changed by this much, and no other has.
+pub spec fn Sizes.has_resized(self, was: Sizes, stake: Stake, change: Int) -> Bool {
+  every other: Stake {
+    @units_of(other) == was.units_of(other) + if other == stake { change } else { 0 }
+  }
+}
+
 pub spec fn Sizes.with_size(self, stake: Stake, size: Percent?) -> SpecMap<Stake, Percent> {
   if size is some(given) { @of_stakes.with_entry(stake, given) } else { @of_stakes.without(stake) }
+}
+
+// Whether one stake now has that size, and its company's total has changed by as much as it did.
+pub spec fn Sizes.has_set(self, was: Sizes, stake: Stake, size: Percent?) -> Bool {
+  change = points_in(size).units - was.units_of(stake)
+  identical(@of_stakes, was.with_size(stake, size)) and every company: CompanyId {
+    @total(company).units
+      == was.total(company).units + if company == stake.company { change } else { 0 }
+  }
 }
 
 pub spec data Ledger {
@@ -39,6 +67,10 @@ pub spec data Ledger {
 pub spec fn Ledger.id(self, name: Str) -> CompanyId { @ids.get(name) else 0 }
 pub spec fn Ledger.group(self, company: Int) -> GroupId { @homes.get(company) else 0 }
 pub spec fn Ledger.position(self, group: GroupId) -> Int { @positions.get(group) else 0 }
+
+pub spec fn Ledger.stake_named(self, owner: Str, company: Str) -> Stake {
+  Stake { owner: @id(owner), company: @id(company) }
+}
 
 pub spec fn Ledger.holding(self, stake: Stake) -> Holding {
   if not holds(@stakes, stake.owner, stake.company) { return :nothing }
@@ -72,6 +104,15 @@ pub spec fn Ledger.has_right_groups(self) -> Bool {
       (group == other) == (reaches(@stakes, a, b) and reaches(@stakes, b, a))
     }
   }
+}
+
+// The sized stakes in a company never total more than 100%, and only a stake that's held has a
+// size.
+pub spec fn Ledger.has_right_sizes(self) -> Bool {
+  opaque
+  (every company: CompanyId {
+    @sizes.total(company).units == @sizes.units_in(company) <= 100 * 10_000
+  }) and every stake, _ in @sizes.of_stakes { holds(@stakes, stake.owner, stake.company) }
 }
 
 // Nothing refers to a company or a group that isn't there, and no two groups share a position.
@@ -126,6 +167,7 @@ pub spec fn Ledger.is_right_but_for_order(self, source: GroupId, target: GroupId
 // The stakes are as they were, and so is the group of each company outside this one.
 pub spec fn Ledger.has_only_divided(self, was: Ledger, group: GroupId) -> Bool {
   identical(@stakes, was.stakes)
+    and identical(@sizes, was.sizes)
     and identical(@ids, was.ids)
     and every company, home in was.homes { home == group or @homes.get(company) == home }
 }

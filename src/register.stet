@@ -7,7 +7,7 @@ import ./edges
 import ./fusion
 import ./groups
 import ./layout { CompanyId }
-import ./ledger { Ledger, is_before }
+import ./ledger { Holding, Ledger, is_before }
 import ./names { Name }
 import ./order
 import ./percent { Percent, Points, points_in, whole }
@@ -46,6 +46,7 @@ fn find_or_add(edit books: Books, edit pager: Pager, name: Name, is_owner: Bool)
     old books.agrees
       and books.ledger.is_right()
       and identical(books.ledger.stakes, was.stakes)
+      and identical(books.ledger.sizes, was.sizes)
       and books.ledger.ids.get(name) == result
       and every other, id in was.ids { books.ledger.ids.get(other) == id }
   }
@@ -59,6 +60,11 @@ fn find_or_add(edit books: Books, edit pager: Pager, name: Name, is_owner: Bool)
   company
 }
 
+// Buying with a size adds to a sized stake. Any other second purchase is refused.
+spec fn may_buy(held: Holding, size: Percent?) -> Bool {
+  held is :nothing or (held is :sized(_) and size is not none)
+}
+
 // Records a stake, or adds to a sized one. It adds either company if it's new.
 pub fn buy(
   edit books: Books,
@@ -68,25 +74,48 @@ pub fn buy(
   size: Percent? = none,
 ) -> Regrouping {
   spec was = old books.ledger
-  proved require if books.agrees { was.is_right() }
-  claim if succeeds and books.agrees { books.ledger.is_right() }
+  proved require if books.agrees { was.is_right() and was.has_right_sizes() }
+  claim if succeeds and books.agrees { books.ledger.is_right() and books.ledger.has_right_sizes() }
 
-  // Just that stake is added, and the groups and counts are right for the stakes as they now are.
+  // Just that stake is added, unless it's held, and it grows by just what was bought. The groups
+  // and counts are right for the stakes as they now are.
   claim if succeeds and books.agrees {
     now = books.ledger
-    now.stakes == was.stakes + [Stake { owner: now.id(owner_name), company: now.id(company_name) }]
+    named = now.stake_named(owner_name, company_name)
+    now.stakes == (if was.holding(named) is :nothing { was.stakes + [named] } else { was.stakes })
+      and now.sizes.has_resized(was.sizes, named, points_in(size).units)
       and (every name, id in was.ids { now.id(name) == id })
       and now.has_right_groups()
       and now.has_right_counts()
   }
 
-  // It's refused only if the stake is held already.
-  claim if fails Refusal(_) and books.agrees {
-    holds(was.stakes, books.ledger.id(owner_name), books.ledger.id(company_name))
+  // It's refused just if it's a second purchase that can't be added to the first, or else if the
+  // company's total would be over 100%.
+  claim if succeeds and books.agrees {
+    may_buy(was.holding(books.ledger.stake_named(owner_name, company_name)), size)
+  }
+
+  claim if fails Refusal(refusal) and books.agrees {
+    named = books.ledger.stake_named(owner_name, company_name)
+    if may_buy(was.holding(named), size) {
+      refusal is :oversubscribed(name, total)
+        and name == company_name
+        and total.units == was.sizes.units_in(named.company) + points_in(size).units
+        and total > 100
+    } else {
+      refusal == :already_held(owner_name, company_name)
+    }
   }
 
   owner = find_or_add(edit books, edit pager, owner_name, is_owner: true)
   company = find_or_add(edit books, edit pager, company_name, is_owner: false)
+  spec start = books.ledger
+  spec stake = Stake { owner, company }
+  proof if books.agrees {
+    ledger.sizes_survive(was, start)
+    ledger.sizes_are_right(start, owner, company)
+  }
+
   held = books.holding(edit pager, owner, company)
   if held is :unsized or (held is :sized(_) and size is none) {
     fail Refusal.already_held(owner_name, company_name)
@@ -96,24 +125,47 @@ pub fn buy(
     total = books.total_in(edit pager, company) + bought.points
     if total > whole { fail Refusal.oversubscribed(company_name, total) }
     if held is :sized(had) {
-      books.set_size(edit pager, owner, company, Percent { points: had.points + bought.points })
+      grown = Percent { points: had.points + bought.points }
+      books.set_size(edit pager, owner, company, grown)
+      proof if books.agrees {
+        ledger.resizing_keeps_sizes(start, books.ledger, stake, grown)
+        resizing_breaks_nothing(start, books.ledger)
+      }
+
       return :unchanged
     }
   }
 
-  spec start = books.ledger
   books.add_stake(edit pager, owner, company)
+  spec added = books.ledger
   if size is not none { books.set_size(edit pager, owner, company, size) }
+  spec sized = books.ledger
+  proof if books.agrees {
+    ledger.sizes_survive(start, added)
+    if size is not none { ledger.resizing_keeps_sizes(added, sized, stake, size) }
+  }
 
   (source, target) = (books.group_of(edit pager, owner), books.group_of(edit pager, company))
   books.count_stake(edit pager, source, target)
-  proof if books.agrees {
-    purchase_breaks_only_order(start, books.ledger, Stake { owner, company })
-  }
+  proof if books.agrees { purchase_breaks_only_order(start, books.ledger, stake) }
 
   parts = fusion.absorb_stake(edit books, edit pager, source, target)
-  proof if books.agrees { ledger.groups_are_right(books.ledger) }
+  proof if books.agrees {
+    ledger.groups_are_right(books.ledger)
+    ledger.sizes_survive(sized, books.ledger)
+  }
+
   :fused(parts else return :unchanged)
+}
+
+spec fn sale_refusal(ledger: Ledger, owner: Name, company: Name, size: Percent?) -> Refusal? {
+  if not ledger.ids.has(owner) { return :unknown(owner) }
+  if not ledger.ids.has(company) { return :unknown(company) }
+  held = ledger.holding(ledger.stake_named(owner, company))
+  if held is :nothing { return :not_held(owner, company) }
+  sold = size else return none
+  :sized(had) = held else return :has_no_size(owner, company)
+  if had.points < sold.points { :holds_less(owner, company, had) } else { none }
 }
 
 // Sells that much of a stake, or with no size, all of it. Both companies stay in the register.
@@ -125,22 +177,29 @@ pub fn sell(
   size: Percent? = none,
 ) -> Regrouping {
   spec was = old books.ledger
-  spec stake = Stake { owner: was.id(owner_name), company: was.id(company_name) }
-  proved require if books.agrees { was.is_right() }
-  claim if succeeds and books.agrees { books.ledger.is_right() }
+  spec stake = was.stake_named(owner_name, company_name)
+  proved require if books.agrees { was.is_right() and was.has_right_sizes() }
+  claim if succeeds and books.agrees { books.ledger.is_right() and books.ledger.has_right_sizes() }
 
-  // Just that stake is gone, and the groups and counts are right for those that are left.
+  // Just that stake shrinks, by just what was sold, and it's gone if nothing is left. The groups
+  // and counts are right for the stakes as they now are.
   claim if succeeds and books.agrees {
-    is_permutation(books.ledger.stakes + [stake], was.stakes)
-      and books.ledger.has_right_groups()
-      and books.ledger.has_right_counts()
+    now = books.ledger
+    units_sold = if size is some(sold) { sold.points.units } else { was.sizes.units_of(stake) }
+    now.sizes.has_resized(was.sizes, stake, -units_sold)
+      and (if units_sold < was.sizes.units_of(stake) {
+        now.stakes == was.stakes
+      } else {
+        is_permutation(now.stakes + [stake], was.stakes)
+      })
+      and now.has_right_groups()
+      and now.has_right_counts()
   }
 
-  // It's refused only if there's no such stake.
-  claim if fails Refusal(_) and books.agrees {
-    not (was.ids.has(owner_name)
-      and was.ids.has(company_name)
-      and holds(was.stakes, stake.owner, stake.company))
+  // It's refused just if there's no such stake, or that much of it isn't known to be held.
+  claim if succeeds and books.agrees { sale_refusal(was, owner_name, company_name, size) is none }
+  claim if fails Refusal(refusal) and books.agrees {
+    sale_refusal(was, owner_name, company_name, size) == refusal
   }
 
   // No company leaves its group, unless the stake was inside that group.
@@ -180,6 +239,7 @@ pub fn sell(
 
   owner = books.find_company(edit pager, owner_name) else fail Refusal.unknown(owner_name)
   company = books.find_company(edit pager, company_name) else fail Refusal.unknown(company_name)
+  proof if books.agrees { ledger.sizes_are_right(was, owner, company) }
   match books.holding(edit pager, owner, company) {
     :nothing => fail Refusal.not_held(owner_name, company_name)
     :unsized => if size is not none { fail Refusal.has_no_size(owner_name, company_name) }
@@ -188,10 +248,16 @@ pub fn sell(
       if sold.points > had.points { fail Refusal.holds_less(owner_name, company_name, had) }
       left = Percent.of(had.points - sold.points)
       books.set_size(edit pager, owner, company, left)
+      proof if books.agrees {
+        ledger.resizing_keeps_sizes(was, books.ledger, stake, left)
+        resizing_breaks_nothing(was, books.ledger)
+      }
+
       if left is not none { return :unchanged }
     }
   }
 
+  spec emptied = books.ledger
   books.remove_stake(edit pager, owner, company)
   (source, target) = (books.group_of(edit pager, owner), books.group_of(edit pager, company))
   books.uncount_stake(edit pager, source, target)
@@ -203,6 +269,11 @@ pub fn sell(
     none
   }
 
-  proof if books.agrees { ledger.groups_are_right(books.ledger) }
+  proof if books.agrees {
+    ledger.groups_are_right(books.ledger)
+    one_stake_is_gone(was.stakes, books.ledger.stakes, stake)
+    ledger.sizes_survive(emptied, books.ledger)
+  }
+
   :divided(pieces else return :unchanged)
 }

@@ -23,7 +23,13 @@ proof fn newcomer_breaks_nothing(
 
 proof fn purchase_breaks_only_order(was: Ledger, now: Ledger, bought: Stake) {
   require was.is_right(), was.homes.has(bought.owner), was.homes.has(bought.company)
-  require identical(now, Ledger { ..was, stakes: was.stakes + [bought], counts: now.counts })
+  require identical(now, Ledger {
+    ..was,
+    stakes: was.stakes + [bought],
+    sizes: now.sizes,
+    counts: now.counts,
+  })
+
   require ledger.is_counted(was, now, was.group(bought.owner), was.group(bought.company), 1)
   claim now.is_right_but_for_order(was.group(bought.owner), was.group(bought.company))
 
@@ -78,6 +84,7 @@ proof fn sale_breaks_one_group(was: Ledger, now: Ledger, sold: Stake) {
   require identical(now, Ledger {
     ..was,
     stakes: routes.without_stake(was.stakes, sold),
+    sizes: now.sizes,
     counts: now.counts,
   })
 
@@ -110,4 +117,14 @@ proof fn sale_breaks_one_group(was: Ledger, now: Ledger, sold: Stake) {
       route_avoids_sale(was, now.stakes, sold, a, b)
     }
   }
+}
+
+// The groups and counts don't depend on the sizes.
+proof fn resizing_breaks_nothing(was: Ledger, now: Ledger) {
+  require was.is_right(), identical(now, Ledger { ..was, sizes: now.sizes })
+  claim now.is_right() and now.has_right_groups()
+
+  prove now.has_right_counts()
+
+  ledger.groups_are_right(now)
 }
