@@ -106,6 +106,18 @@ pub spec fn Ledger.has_right_groups(self) -> Bool {
   }
 }
 
+// The stakes of that size or more, and the unsized ones.
+pub spec fn Ledger.stakes_of_at_least(self, least: Percent) -> [Stake] {
+  @stakes.filter(stake => {
+    not @sizes.of_stakes.has(stake) or @sizes.units_of(stake) >= least.points.units
+  })
+}
+
+// Whether each can be reached from the other through those stakes.
+pub spec fn Ledger.are_together_at(self, least: Percent, a: Int, b: Int) -> Bool {
+  reaches(@stakes_of_at_least(least), a, b) and reaches(@stakes_of_at_least(least), b, a)
+}
+
 // The sized stakes in a company never total more than 100%, and only a stake that's held has a
 // size.
 pub spec fn Ledger.has_right_sizes(self) -> Bool {

@@ -15,7 +15,7 @@ proof fn searches_meet(stakes: [Stake], from: Int, to: Int) {
   }
 }
 
-spec fn has_only_real(inside: [Stake], stakes: [Stake], members: [CompanyId]) -> Bool {
+pub spec fn has_only_real(inside: [Stake], stakes: [Stake], members: [CompanyId]) -> Bool {
   every stake in inside {
     stake.owner < members.size
       and stake.company < members.size
@@ -24,7 +24,12 @@ spec fn has_only_real(inside: [Stake], stakes: [Stake], members: [CompanyId]) ->
 }
 
 // Whether `inside` has all the stakes that the first `count` members hold in members.
-spec fn has_all_real(inside: [Stake], stakes: [Stake], members: [CompanyId], count: Int) -> Bool {
+pub spec fn has_all_real(
+  inside: [Stake],
+  stakes: [Stake],
+  members: [CompanyId],
+  count: Int,
+) -> Bool {
   every a, owner in members {
     every b, company in members {
       if a < count and holds(stakes, owner, company) { holds(inside, a, b) }
@@ -55,7 +60,7 @@ proof fn reach_is_real(inside: [Stake], stakes: [Stake], members: [CompanyId], a
 }
 
 // Each rank's members are in a circle, and hold no stake in an earlier rank.
-spec fn are_circles(stakes: [Stake], members: [CompanyId], ranks: [Size]) -> Bool {
+pub spec fn are_circles(stakes: [Stake], members: [CompanyId], ranks: [Size]) -> Bool {
   ranks.size == members.size and every a, owner in members {
     every b, company in members {
       (ranks[a] != ranks[b] or reaches(stakes, owner, company))
@@ -64,7 +69,7 @@ spec fn are_circles(stakes: [Stake], members: [CompanyId], ranks: [Size]) -> Boo
   }
 }
 
-proof fn pieces_are_circles(
+pub proof fn pieces_are_circles(
   stakes: [Stake],
   members: [CompanyId],
   holdings: Holdings,

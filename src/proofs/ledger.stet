@@ -10,12 +10,12 @@ pub proof fn neighbors_are_held(stakes: [Stake], owner: Int, found: [CompanyId])
   }
 }
 
-proof fn no_route_leads_back(ledger: Ledger, a: Int, b: Int) {
-  require ledger.is_ordered(ledger.stakes), reaches(ledger.stakes, a, b)
+pub proof fn no_route_leads_back(ledger: Ledger, stakes: [Stake], a: Int, b: Int) {
+  require ledger.is_ordered(stakes), reaches(stakes, a, b)
   claim ledger.group(a) == ledger.group(b)
     or is_before(ledger.positions, ledger.group(a), ledger.group(b))
 
-  routes.carries_along(ledger.stakes, a, b, company => {
+  routes.carries_along(stakes, a, b, company => {
     ledger.group(a) == ledger.group(company)
       or is_before(ledger.positions, ledger.group(a), ledger.group(company))
   })
@@ -30,8 +30,8 @@ pub proof fn groups_are_right(ledger: Ledger) {
       if reaches(ledger.stakes, a, b) and reaches(ledger.stakes, b, a) { group == other }
     }
   } by {
-    no_route_leads_back(ledger, a, b)
-    no_route_leads_back(ledger, b, a)  // So neither group is before the other.
+    no_route_leads_back(ledger, ledger.stakes, a, b)
+    no_route_leads_back(ledger, ledger.stakes, b, a)  // So neither group is before the other.
   }
 }
 
