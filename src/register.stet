@@ -111,10 +111,7 @@ pub fn buy(
   company = find_or_add(edit books, edit pager, company_name, is_owner: false)
   spec start = books.ledger
   spec stake = Stake { owner, company }
-  proof if books.agrees {
-    ledger.sizes_survive(was, start)
-    ledger.sizes_are_right(start, owner, company)
-  }
+  proof if books.agrees { ledger.sizes_are_right(start, owner, company) }
 
   held = books.holding(edit pager, owner, company)
   if held is :unsized or (held is :sized(_) and size is none) {

@@ -112,11 +112,7 @@ fn gather(members: [CompanyId], pieces: Pieces) -> List<List<CompanyId>> {
   claim are_gathered(result, members, pieces.ranks)
 
   var found = List<List<CompanyId>>.filled(pieces.sizes.size, [])
-  for number, member in members {
-    invariant are_gathered(found, members[..number], pieces.ranks)
-
-    found[pieces.ranks[number]].push(member)
-  }
+  for number, member in members { found[pieces.ranks[number]].push(member) }
 
   found
 }

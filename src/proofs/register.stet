@@ -124,7 +124,5 @@ proof fn resizing_breaks_nothing(was: Ledger, now: Ledger) {
   require was.is_right(), identical(now, Ledger { ..was, sizes: now.sizes })
   claim now.is_right() and now.has_right_groups()
 
-  prove now.has_right_counts()
-
   ledger.groups_are_right(now)
 }

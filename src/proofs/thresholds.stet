@@ -18,7 +18,6 @@ proof fn groups_only_divide(ledger: Ledger, least: Percent, a: Int, b: Int) {
   claim if ledger.are_together_at(least, a, b) { ledger.group(a) == ledger.group(b) }
 
   large = ledger.stakes_of_at_least(least)
-  prove ledger.is_ordered(large)
   if ledger.are_together_at(least, a, b) {
     no_route_leads_back(ledger, large, a, b)
     no_route_leads_back(ledger, large, b, a)  // So neither group is before the other.
@@ -76,8 +75,6 @@ proof fn piece_is_group(
   claim ledger.are_together_at(least, members[at], other)
     == has_rank(members, ranks, other, ranks[at])
 
-  large_stakes_are_held(ledger, least)
-  prove ledger.is_ordered(large)
   if ledger.are_together_at(least, members[at], other) {
     pieces_rise(ledger, large, group, members, ranks, at, other)
     groups_only_divide(ledger, least, members[at], other)
