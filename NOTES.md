@@ -40,7 +40,8 @@
   `apply` judges each line in its turn, so a later sale doesn't excuse going over 100%.
 - Without `--at-least`, every stake counts toward a group, however small. `counts` and `stats` count
   stakes, whatever their sizes.
-- With `--at-least`, an answer takes time in proportion to the ordinary group that it's about.
+- With `--at-least`, `group` and `together` read the whole ordinary group, so they can take seconds
+  in a huge one, however small the answer is.
 - A company may hold a stake in itself. That changes no group and no count.
 - A company that's in no circle is a group of one. It stays in the store after its last stake is
   sold.
