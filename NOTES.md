@@ -2,10 +2,10 @@
 
 ## Open questions about the spec
 
-- Must the version from before sizes be kept away from a store that has them? The ticket only asks
-  that old stores open, so the journal's signature is unchanged, and the old program still opens a
-  new store. It doesn't see sizes, and if it sells a sized stake, it leaves that size behind for a
-  later stake to inherit. For now, don't change such a store with the old program.
+- Should `apply --skip-bad` load a list whose last line has no line end? The ticket skips any line
+  that `apply` would stop at, but rule 7 refuses a list that's cut off, and the ticket doesn't name
+  that rule. So it's still refused whole, with exit code 1. Skipping that line would save part of a
+  list as a success, and the lines that were lost after it would be neither made nor reported.
 
 ## Rules that must always hold
 
@@ -15,15 +15,21 @@
    reexamines only that group.
 4. After a crash, a power cut or a disk failure, I see all of a change or none of it, and never
    half of a regrouping.
-5. A change that I was told is saved stays saved, and one that was refused changes nothing.
+5. A change that I was told is saved stays saved, and one that was refused changes nothing. Nor does
+   a line that was skipped, which doesn't even add a company.
 6. A damaged file is reported, and never gives me a wrong answer.
-7. A list that's cut off anywhere inside a line is refused, and changes nothing.
-8. When `apply` succeeds, the store is as if I had made each listed trade in turn, and the summary
-   counts exactly what those trades did.
+7. A list that's cut off anywhere inside a line is refused, and changes nothing, even with
+   `--skip-bad`.
+8. When `apply` succeeds, the store is as if I had made each listed trade in turn, apart from those
+   that it skipped, and the summary counts exactly what those trades did.
 9. The sized stakes in a company never total more than 100%.
 10. A stake's size is exactly what was bought less what was sold.
 11. With `--at-least`, two companies share a group exactly when each can be reached from the other
     through stakes that are that large or unsized.
+12. When `apply --skip-bad` succeeds, each line that isn't empty was either carried out or reported
+    as skipped, and never both.
+13. A list with no bad line leaves the same companies, stakes and groups with `--skip-bad` as
+    without it.
 
 ## Other rules
 
@@ -54,10 +60,15 @@
 - A sale may take time in proportion to the size of its group, even if only one company leaves it.
   So selling a group off takes quadratic time.
 - Selling a stake that isn't held is refused, and so is asking about an unknown company.
-- `apply` skips empty lines and a byte-order mark at the start. Input that's empty, or only that
+- `apply` ignores empty lines and a byte-order mark at the start. Input that's empty, or only that
   mark, makes no trades and succeeds. A CR alone isn't a line end.
 - `apply` reports the first bad line, by its number in the input with empty lines counted. On the
   last line, a missing line end comes before any other complaint. A bad name comes before a bad size.
+- With `--skip-bad`, a line is judged once, after the trades that were made before it, so skipping
+  one can make a later one bad. The number skipped has commas, as in `3,483`, and a line's has none.
+- `--skip-bad` prints the skipped lines only once the trades are saved. So a list that's cut off gets
+  just that complaint, whatever its earlier lines hold. Damage, a full store or a failing disk isn't
+  a bad line, and stops the whole list.
 - A commit lists pages: each one that changed, and the spare page that now holds it. Small changes
   take the same path as large regroupings.
 - A change waits for the commands that are using its store, for as long as they take, and reports
