@@ -39,9 +39,9 @@ pub type Regrouping = unchanged | fused(Size) | divided(Size)
 
 // A new owner goes first in the order, and any other new company last, so that its first stake
 // needs no search.
-fn find_or_add(edit books: Books, edit pager: Pager, name: Name, is_owner: Bool) -> CompanyId {
+fn add_newcomer(edit books: Books, edit pager: Pager, name: Name, is_owner: Bool) -> CompanyId {
   spec was = old books.ledger
-  proved require if books.agrees { was.is_right() }
+  proved require if books.agrees { was.is_right() and not was.ids.has(name) }
   claim if succeeds and books.agrees {
     old books.agrees
       and books.ledger.is_right()
@@ -51,7 +51,6 @@ fn find_or_add(edit books: Books, edit pager: Pager, name: Name, is_owner: Bool)
       and every other, id in was.ids { books.ledger.ids.get(other) == id }
   }
 
-  if books.find_company(edit pager, name) is some(company) { return company }
   company = books.add_company(edit pager, name, is_first: is_owner)
   proof if books.agrees {
     newcomer_breaks_nothing(was, name, company, books.ledger.group(company))
@@ -107,30 +106,43 @@ pub fn buy(
     }
   }
 
-  owner = find_or_add(edit books, edit pager, owner_name, is_owner: true)
-  company = find_or_add(edit books, edit pager, company_name, is_owner: false)
-  spec start = books.ledger
-  spec stake = Stake { owner, company }
-  proof if books.agrees { ledger.sizes_are_right(start, owner, company) }
+  // Every refusal comes before the first write, since a list may go on to commit after one.
+  known_owner = books.find_company(edit pager, owner_name)
+  known_company = books.find_company(edit pager, company_name)
+  held: Holding = match (known_owner, known_company) {
+    (some(owner), some(company)) => books.holding(edit pager, owner, company)
+    else => :nothing
+  }
 
-  held = books.holding(edit pager, owner, company)
   if held is :unsized or (held is :sized(_) and size is none) {
     fail Refusal.already_held(owner_name, company_name)
   }
 
-  if size is some(bought) {
+  if size is some(bought) and known_company is some(company) {
     total = books.total_in(edit pager, company) + bought.points
     if total > whole { fail Refusal.oversubscribed(company_name, total) }
-    if held is :sized(had) {
-      grown = Percent { points: had.points + bought.points }
-      books.set_size(edit pager, owner, company, grown)
-      proof if books.agrees {
-        ledger.resizing_keeps_sizes(start, books.ledger, stake, grown)
-        resizing_breaks_nothing(start, books.ledger)
-      }
+  }
 
-      return :unchanged
+  owner = known_owner else add_newcomer(edit books, edit pager, owner_name, is_owner: true)
+  company = if company_name == owner_name {
+    owner
+  } else {
+    known_company else add_newcomer(edit books, edit pager, company_name, is_owner: false)
+  }
+
+  spec start = books.ledger
+  spec stake = Stake { owner, company }
+  proof if books.agrees { ledger.sizes_are_right(start, owner, company) }
+
+  if held is :sized(had) and size is some(bought) {
+    grown = Percent { points: had.points + bought.points }
+    books.set_size(edit pager, owner, company, grown)
+    proof if books.agrees {
+      ledger.resizing_keeps_sizes(start, books.ledger, stake, grown)
+      resizing_breaks_nothing(start, books.ledger)
     }
+
+    return :unchanged
   }
 
   books.add_stake(edit pager, owner, company)

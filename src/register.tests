@@ -74,6 +74,19 @@ fn trade(edit pages: Pager, edit model: Model, from: Int, to: Int) {
   expect_same_as(edit pages, model)
 }
 
+test "a refused purchase leaves no new company behind, even if the change goes on" {
+  in_new_register((edit pages) => {
+    var books = Books(), model = Model {}
+    _ = buy(edit books, edit pages, "A", "B", Percent { points: 60 })
+    model.buy("A", "B")
+    expect buy(edit books, edit pages, "New", "B", Percent { points: 41 }) fails :oversubscribed(
+      "B",
+      _,
+    )
+    expect_same_as(edit pages, model)
+  })
+}
+
 type Company = Int where 0 <= it < 6
 
 test "a few companies agree with the model" (trades: List<(Company, Company)>) {
