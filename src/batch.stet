@@ -9,6 +9,9 @@ import ./storage/pager { Pager }
 
 pub data BadLine { number: Int, problem: Text }
 pub data Summary { bought: Int = 0, sold: Int = 0, fusions: Int = 0, divisions: Int = 0 }
+pub data Outcome { summary: Summary, skipped: List<BadLine> }
+
+pub fn BadLine.message(self) -> Text { "line {@number}: {@problem}" }
 
 type Verb = buy | sell
 data Trade { verb: Verb, owner: Name, company: Name, size: Percent? }
@@ -117,8 +120,17 @@ fn Summary.make_trade(edit self, edit books: Books, edit pager: Pager, trade: Tr
   }
 }
 
-// Makes the trades in order. It fails at the first bad line, which abandons the whole change.
-pub fn apply(edit books: Books, edit pager: Pager, input: [u8]) -> Summary {
+// Makes the trade on a line that isn't empty. If the line is bad, it fails and changes nothing.
+fn Summary.carry_out(edit self, edit books: Books, edit pager: Pager, number: Int, line: [u8]) {
+  trade = parse(line) catch mistake { fail BadLine { number, problem: mistake.message } }
+  @make_trade(edit books, edit pager, trade) catch Refusal(refusal) {
+    fail BadLine { number, problem: refusal.message() }
+  }
+}
+
+// Makes the trades in order. Unless it skips the bad lines, it fails at the first, which abandons
+// the whole change.
+pub fn apply(edit books: Books, edit pager: Pager, input: [u8], skips_bad: Bool) -> Outcome {
   proved require if books.agrees { books.ledger.is_right() and books.ledger.has_right_sizes() }
   claim if succeeds and books.agrees {
     books.ledger.is_right()
@@ -143,7 +155,7 @@ pub fn apply(edit books: Books, edit pager: Pager, input: [u8]) -> Summary {
   claim never uses Pager.set_word except [register.buy, register.sell]
 
   // The summary counts exactly what those trades did.
-  claim if succeeds { result.has_counted(Summary {}) }
+  claim if succeeds { result.summary.has_counted(Summary {}) }
 
   // A refusal gives the number of the first bad line, with empty lines counted.
   claim if fails BadLine(bad) { bad.is_first_in(input) }
@@ -159,23 +171,24 @@ pub fn apply(edit books: Books, edit pager: Pager, input: [u8]) -> Summary {
 
   list = input.strip_prefix(byte_order_mark) else input
   lines = list.lines()
-  var summary = Summary {}
+  var summary = Summary {}, skipped = List<BadLine>()
   for at, line in lines {
     invariant Summary.make_trade.calls.size == listed_on(lines_of(input)[..at]).size
     invariant summary.has_counted(Summary {})
     invariant if 0 < at == lines.size { list.last() == '\n' }
 
+    // This is never skipped, since the lines that were lost after it couldn't be reported.
     if at == lines.size - 1 and list.last() != '\n' {
       fail BadLine { number: at + 1, problem: Mistake.no_line_end.message }
     }
 
     if line.is_empty() { continue }
-    trade = parse(line) catch mistake { fail BadLine { number: at + 1, problem: mistake.message } }
-    summary.make_trade(edit books, edit pager, trade) catch Refusal(refusal) {
-      fail BadLine { number: at + 1, problem: refusal.message() }
+    summary.carry_out(edit books, edit pager, at + 1, line) catch BadLine(bad) {
+      if not skips_bad { fail bad }
+      skipped.push(bad)
     }
   }
 
   proof if books.agrees { ledger.groups_are_right(books.ledger) }
-  summary
+  Outcome { summary, skipped }
 }

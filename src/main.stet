@@ -3,7 +3,7 @@ import cli
 import io
 import system
 import ./audit
-import ./batch { BadLine, Summary }
+import ./batch { BadLine, Outcome, Summary }
 import ./books { Books }
 import ./names { Name }
 import ./percent { Percent }
@@ -40,8 +40,8 @@ type Command =
   | buy(store: cli.File, owner: Name, company: Name, percent: Percent?)
   // remove all or part of one
   | sell(store: cli.File, owner: Name, company: Name, percent: Percent?)
-  | apply(store: cli.File, file: cli.File?)           // make a list of trades in one commit
-  | group(store: cli.File, company: Name, Threshold)  // list the companies in this one's group
+  | apply(store: cli.File, file: cli.File?, Skipping)  // make a list of trades in one commit
+  | group(store: cli.File, company: Name, Threshold)   // list the companies in this one's group
   // say whether they share a group
   | together(store: cli.File, first: Name, second: Name, Threshold)
   | list(store: cli.File, Threshold)        // list every group of two or more
@@ -51,11 +51,16 @@ type Command =
   | stats(store: cli.File)                  // count the companies, stakes, groups and links
   | check(store: cli.File)                  // read everything, and test it against the rules
 
+data Skipping {
+  skips_bad: Bool,  // report the bad lines, and make the other trades
+}
+
 data Threshold {
   at_least: Percent?,  // count only the stakes of this size or more, and the unsized ones
 }
 
 Options is cli.Cli { command as "COMMAND" }
+Skipping is cli.Cli { skips_bad as "--skip-bad" }
 Threshold is cli.Cli { at_least as "--at-least PERCENT" }
 
 table Exit    | code: u8 {
@@ -74,10 +79,16 @@ fn describe(regrouping: Regrouping) -> Text {
   }
 }
 
-fn summarize(summary: Summary) -> Text {
+fn summarize(summary: Summary, skipped: Int? = none) -> Text {
   Summary { bought, sold, fusions, divisions } = summary
+  ending = if skipped is some(count) { ", {count.with_commas()} skipped" } else { "" }
   "{bought.with_commas()} bought, {sold.with_commas()} sold, {fusions.with_noun("fusion", "fusions")}, "
-    + "{divisions.with_noun("division", "divisions")}\n"
+    + "{divisions.with_noun("division", "divisions")}{ending}\n"
+}
+
+fn summarize_with_skips(outcome: Outcome) -> Text {
+  complaints = outcome.skipped.map(line => "{line.message()}\n")
+  complaints.join("") + summarize(outcome.summary, outcome.skipped.size)
 }
 
 // Returns what to print. The store is unlocked by then, so a slow reader holds up nobody.
@@ -95,13 +106,15 @@ fn run(command: Command, cache: CacheSize) -> Text {
       var books = Books()
       register.sell(edit books, edit pages, a, b, size)
     }))
-    :apply(store, file) => {
+    :apply(store, file, Skipping { skips_bad }) => {
       // Read it before locking the store, since it may come from another command on that store.
       input = io.reader_or_stdin(file?.path()).read_all()
-      summarize(pager.change(store.path(), cache, (edit pages) => {
+      outcome = pager.change(store.path(), cache, (edit pages) => {
         var books = Books()
-        batch.apply(edit books, edit pages, input)
-      }))
+        batch.apply(edit books, edit pages, input, skips_bad)
+      })
+
+      if skips_bad { summarize_with_skips(outcome) } else { summarize(outcome.summary) }
     }
     :group(store, company, threshold) => pager.view(store.path(), cache, (edit pages) => {
       reports.group_members(edit pages, company, threshold.at_least)
@@ -133,7 +146,7 @@ fn main() -> u8 {
   output = run(options.command, options.cache_pages) catch e {
     return match e {
       Refusal(refusal) => stop(:refused, refusal.message())
-      BadLine(line) => stop(:refused, "line {line.number}: {line.problem}")
+      BadLine(line) => stop(:refused, line.message())
       FolderProblem(:store_exists) => stop(:refused, "that folder already has a store")
       FolderProblem(:no_store) => stop(:unavailable, "there's no store there, and init makes one")
       Full(_) => stop(:unavailable, "the store has run out of 32-bit record numbers")

@@ -138,7 +138,7 @@ test "a missing line end is reported after earlier lines, and before its own lin
 // The cuts fall inside a byte-order mark, a verb, a name, a character and a CR LF.
 test "a list that's cut off anywhere inside a line is refused, and changes nothing" with scenarios {
   list = "\u{feff}buy\tB\tA\r\n\nsell\tA\tB\n\r\nbuy\tB\tCafé Ltd\r\n".bytes
-  arguments = each("apply s trades", "--cache-pages 1 apply s")
+  arguments = each("apply s trades", "--cache-pages 1 apply s") + each("", " --skip-bad")
   with_store("AB", () => {
     for size in 1..list.size {
       kept = list[..size]
@@ -405,6 +405,13 @@ fn Deal.make(self, edit model: Model) -> CommandResult {
   CommandResult { stdout: "no regrouping\n" }
 }
 
+// Counts a deal that was made, by what it should print.
+fn Deal.count(self, edit summary: Summary, printed: Str) {
+  if @is_sale { summary.sold += 1 } else { summary.bought += 1 }
+  summary.fusions += Int(printed.starts_with("fused"))
+  summary.divisions += Int(printed.starts_with("divided"))
+}
+
 test "trades with and without sizes agree with the model" (deals: List<Deal>) with scenarios {
   set_time_limit(120s)
   with_store("", () => {
@@ -460,9 +467,7 @@ test "a list with sizes does what its trades would do in turn" (deals: List<Deal
       }
 
       lines.push(line)
-      if deal.is_sale { summary.sold += 1 } else { summary.bought += 1 }
-      summary.fusions += Int(outcome.stdout.starts_with("fused"))
-      summary.divisions += Int(outcome.stdout.starts_with("divided"))
+      deal.count(edit summary, outcome.stdout)
     }
 
     expect output_of("apply s", as_lines(lines)) == summarize(summary)
@@ -512,6 +517,145 @@ test "a threshold judges each stake alone, keeps the unsized ones and changes no
 
     expect run_command("counts s --at-least 1").exit_code == 2
     expect store_files() == files
+  })
+}
+
+// ## Skipping bad lines
+
+const bad_shape = "expected buy or sell, an owner and a company, with tabs between them"
+
+test "lists with bad lines, from the first to the reports" with scenarios {
+  with_store("", () => {
+    var trades = "buy\tAcme\tBolt\nbuy\tAcme\tBolt\nbuy\tBolt\tAcme\t33.34\n"
+    expect output_of("apply s --skip-bad", trades) == as_lines([
+      "line 2: Acme already holds a stake in Bolt",
+      "2 bought, 0 sold, 1 fusion, 0 divisions, 1 skipped",
+    ])
+
+    trades = "buy\tCrane\tAcme\t33.34\r\nbuy\tAcme\tDelta\t51\r\n\r\nbuy\tDelta\tAcme\t33.34\r\n"
+      + "sell\tDelta\tAcme\t10\r\nbuy Acme Crane\r\nbuy\tAcme\tCrane\t5%\r\n"
+      + "sell\tCrane\tAcme\t0.02\r\nbuy\tDelta\tCrane\t25\r\nsell\tBolt\tAcme\r\n"
+    write_file("trades.tsv", trades)
+    expect output_of("apply s trades.tsv --skip-bad") == as_lines([
+      "line 4: the stakes in Acme would total 100.02%",
+      "line 5: Delta holds no stake in Acme",
+      "line 6: {bad_shape}",
+      "line 7: a size must be above 0 and at most 100, in digits with up to four after a point",
+      "3 bought, 2 sold, 1 fusion, 1 division, 4 skipped",
+    ])
+
+    trades = "sell\tAcme\tBolt\t5\n\nsell\tAcme\tDelta\t51.5\nsell\tZed\tAcme\n"
+    expect output_of("apply s --skip-bad", trades) == as_lines([
+      "line 1: Acme's stake in Bolt has no size",
+      "line 3: Acme holds only 51% of Delta",
+      "line 4: no company is named Zed",
+      "0 bought, 0 sold, 0 fusions, 0 divisions, 3 skipped",
+    ])
+
+    expect run_command("apply s", input: "buy\tBolt\tEcho\t40\nbuy\tAcme\tBolt\n")
+      == failure(1, "line 2: Acme already holds a stake in Bolt")
+    expect output_of("apply s --skip-bad", "\nbuy\tBolt\tEcho\t10\n")
+      == "1 bought, 0 sold, 0 fusions, 0 divisions, 0 skipped\n"
+    expect output_of("stakes s")
+      == "Acme\tBolt\nAcme\tDelta\t51\nBolt\tEcho\t10\nCrane\tAcme\t33.32\nDelta\tCrane\t25\n"
+    expect output_of("list s") == "Acme\tCrane\tDelta\n"
+  })
+}
+
+test "a skipped line writes nothing, and adds no company" with scenarios {
+  with_store("", () => {
+    _ = output_of("buy s A B 60")
+    files = store_files()
+    trades = concat(["buy\tNew\tB\t41\nsell\tNew\tB\nbuy\tNew\tOther\t0\nbuy\tNew\t", [0xff], "\n"])
+    expect run_command("apply s --skip-bad", input: trades) == CommandResult {
+      stdout: as_lines([
+        "line 1: the stakes in B would total 101%",
+        "line 2: no company is named New",
+        "line 3: a size {percent.form}",
+        "line 4: it isn't UTF-8",
+        "0 bought, 0 sold, 0 fusions, 0 divisions, 4 skipped",
+      ]),
+    }
+
+    expect store_files() == files
+  })
+}
+
+test "the number skipped has commas, and a line's number has none" with scenarios {
+  with_store("", () => {
+    expect output_of("apply s --skip-bad", "?\n".repeat(1000)).ends_with(
+      "line 1000: {bad_shape}\n0 bought, 0 sold, 0 fusions, 0 divisions, 1,000 skipped\n"
+    )
+    for nothing in ["", "\u{feff}", "\n\r\n"] {
+      expect output_of("apply s --skip-bad", nothing)
+        == "0 bought, 0 sold, 0 fusions, 0 divisions, 0 skipped\n"
+    }
+  })
+}
+
+test "a list that's cut off is refused, whatever was skipped before the cut" with scenarios {
+  with_store("AB", () => {
+    expect run_command("apply s --skip-bad", input: "buy\tB\tA\nbuy\tA\tB\nbuy\tD\tA")
+      == failure(1, "line 3: {no_line_end}")
+    expect output_of("stakes s") == "A\tB\n"
+  })
+}
+
+type Entry = deal(Deal) | fault(Fault) | empty
+
+// The faults are about the companies A and B, which no deal names.
+test "each line is carried out or reported, as the model judges it in its turn" (
+  entries: List<Entry>,
+  has_cr: Bool,
+) with scenarios {
+  var model = Model {}, summary = Summary {}, input = "", complaints = List<Text>()
+  model.buy("A", "B")
+  for at, entry in entries {
+    match entry {
+      :deal(deal) => {
+        input.add(deal.fields().join("\t"))
+        outcome = deal.make(edit model)
+        if outcome.stderr.strip_prefix("circles: ") is some(refusal) {
+          complaints.push("line {at + 1}: {refusal}")
+        } else {
+          deal.count(edit summary, outcome.stdout)
+        }
+      }
+      :fault(fault) => {
+        input.add(fault.line)
+        complaints.push("line {at + 1}: {fault.problem}\n")
+      }
+      :empty => {}
+    }
+
+    input.add(if has_cr { "\r\n" } else { "\n" })
+  }
+
+  with_store("AB", () => {
+    expect output_of("apply s --skip-bad", input)
+      == complaints.join("") + summarize(summary, complaints.size)
+    expect output_of("stakes s") == as_lines(model.stake_lines())
+    expect output_of("stats s").starts_with("companies\t{model.companies.size}\n")
+    expect output_of("check s") == "ok\n"
+  })
+}
+
+test "a list with no bad line leaves the same pages with the option as without it" (
+  deals: List<Deal>,
+) with scenarios {
+  var model = Model {}, input = ""
+  for deal in deals {
+    if deal.make(edit model).exit_code == 0 { input.add("{deal.fields().join("\t")}\n") }
+  }
+
+  with_store("", () => {
+    _ = output_of("init t")
+    expect output_of("apply t --skip-bad", input)
+      == output_of("apply s", input).replace("\n", ", 0 skipped\n")
+    expect read_file_bytes("t/pages") == read_file_bytes("s/pages")
+    for report in ["stats", "stakes", "list"] {
+      expect output_of("{report} t") == output_of("{report} s")
+    }
   })
 }
 
