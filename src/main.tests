@@ -730,11 +730,12 @@ const state_reports: List<Text> = ["check s", "stakes s", "list s", "counts s"]
 // The copy of the seal is saved after its commit, so a fault may leave it behind the journal.
 const may_lag: List<Text> = ["s/seal"]
 
-table Change | arguments: Str            | input: Str {
-  fusion     | "buy s D A"               | ""
-  division   | "sell s C A"              | ""
-  spilled    | "--cache-pages 8 apply s" | "sell\tC\tA\nbuy\tD\tB\nbuy\tE\tA\n"
-  sized      | "buy s D A 60"            | ""
+table Change | arguments: Str                       | input: Str {
+  fusion     | "buy s D A"                          | ""
+  division   | "sell s C A"                         | ""
+  spilled    | "--cache-pages 8 apply s"            | "sell\tC\tA\nbuy\tD\tB\nbuy\tE\tA\n"
+  sized      | "buy s D A 60"                       | ""
+  skipping   | "--cache-pages 8 apply s --skip-bad" | "buy\tD\tB\t60\nbuy\tE\tB\t60\nsell\tC\tA\n"
 }
 
 test "whatever fails, a change is saved whole or not at all" with scenarios {
@@ -822,6 +823,19 @@ test "two purchases at once can't take a company over 100%" with scenarios {
   })
 }
 
+test "two lists at once skip what the earlier one bought" with scenarios {
+  set_time_limit(120s)
+  with_store("AB", () => {
+    check_concurrent(
+      "apply s --skip-bad",
+      "apply s --skip-bad",
+      reads: state_reports + ["stats s"],
+      first_input: "buy\tC\tB\t60\nbuy\tB\tA\n",
+      second_input: "buy\tB\tA\nbuy\tD\tB\t60\nbuy\tA\tE\n",
+    )
+  })
+}
+
 // ## Damage
 
 // For a store with the stakes AB, BA and BC.
@@ -872,8 +886,8 @@ test "a damaged store says what's wrong, and isn't written to" with scenarios {
     var pages = read_file_bytes("s/pages") else panic("the store has this file")
     pages[0] ^= 1
     write_file("s/pages", pages)
-    for arguments in ["check s", "buy s B A"] {
-      expect run_command(arguments)
+    for arguments in ["check s", "buy s B A", "apply s --skip-bad"] {
+      expect run_command(arguments, input: "?\nbuy\tB\tA\n")
         == failure(3, "the store is damaged: the page in slot 0 doesn't match its checksum")
     }
 

@@ -116,6 +116,29 @@ def many_owners():
     assert run("check", "owners") == "ok\n"
 
 
+def bad_lines():
+    """Lists 500,000 purchases of which one in six goes over 100%, and then as many that all do."""
+    count, over = 500_000, "would total 100.02%"
+    lines = [f"buy\to{at}\tc{at // 6}\t16.67\n" for at in range(count)]
+    skipped = range(5, count, 6)
+    run("init", "bad")
+    assert run_within(60, "apply", "bad", "--skip-bad", lines=lines).splitlines() == [
+        *(f"line {at + 1}: the stakes in c{at // 6} {over}" for at in skipped),
+        "416,667 bought, 0 sold, 0 fusions, 0 divisions, 83,333 skipped",
+    ]
+    totals = "companies\t500001\nstakes\t416667\ngroups\t500001\nlinks\t416667\n"
+    assert run("stats", "bad") == totals
+
+    with open("bad.tsv", "w") as file:
+        file.writelines(f"buy\tn{at}\tc{at // 7}\t16.67\n" for at in range(count))
+    assert run_within(30, "apply", "--skip-bad", "bad", "bad.tsv").splitlines() == [
+        *(f"line {at + 1}: the stakes in c{at // 7} {over}" for at in range(count)),
+        "0 bought, 0 sold, 0 fusions, 0 divisions, 500,000 skipped",
+    ]
+    assert run("stats", "bad") == totals
+    assert run("check", "bad") == "ok\n"
+
+
 def thresholds():
     """Tiny stakes join 500,000 companies in one group, and a fund outside it holds part of each."""
     rng, count = random.Random(2), 500_000
@@ -165,5 +188,6 @@ def killed_regrouping():
 random_register()
 long_list()
 many_owners()
+bad_lines()
 thresholds()
 killed_regrouping()
