@@ -46,26 +46,29 @@ spec fn listed_on(lines: [List<u8>]) -> List<List<u8>> { lines.filter(line => li
 
 // Whether the summary has grown, since it was `was`, by just what the trades since then did.
 spec fn Summary.has_counted(self, was: Summary) -> Bool {
-  @bought == was.bought + register.buy.calls.size
-    and @sold == was.sold + register.sell.calls.size
+  @bought == was.bought + register.buy.calls.count(call => call.result is not none)
+    and @sold == was.sold + register.sell.calls.count(call => call.result is not none)
     and @fusions == was.fusions + register.buy.calls.count(call => call.result is some(:fused(_)))
     and @divisions
       == was.divisions + register.sell.calls.count(call => call.result is some(:divided(_)))
 }
 
-// Whether that line of the input has that problem, and the trades before it were all made.
-spec fn BadLine.is_first_in(self, input: [u8]) -> Bool {
+// The lines that have been tried and found bad, in order.
+spec fn found_bad() -> List<BadLine> {
+  Summary.try_line.calls.filter_map(call => call.result else none)
+}
+
+// Whether the list had to stop at that line, with that problem, and all before it were tried.
+spec fn BadLine.has_stopped(self, input: [u8], skips_bad: Bool) -> Bool {
   lines = lines_of(input)
   1 <= @number <= lines.size and {
-    line = lines[@number - 1]
     earlier = listed_on(lines[..@number - 1]).size
     if @number == lines.size and input.last() != '\n' {
-      @problem == Mistake.no_line_end.message and Summary.make_trade.calls.size == earlier
-    } else if parse(line) fails mistake {
-      line.size > 0 and @problem == mistake.message and Summary.make_trade.calls.size == earlier
+      @problem == Mistake.no_line_end.message
+        and Summary.try_line.calls.size == earlier
+        and (skips_bad or found_bad().size == 0)
     } else {
-      Summary.make_trade.calls.size == earlier + 1
-        and any Summary.make_trade failed Refusal(refusal) { @problem == refusal.message() }
+      not skips_bad and Summary.try_line.calls.size == earlier + 1 and found_bad() == [self]
     }
   }
 }
@@ -101,6 +104,14 @@ fn Summary.make_trade(edit self, edit books: Books, edit pager: Pager, trade: Tr
   claim if succeeds { register.buy returned _ or register.sell returned _ }
   claim if succeeds { @has_counted(old self) }
 
+  // A refused trade changes nothing.
+  claim if fails Refusal(_) {
+    self == old self
+      and books.has_only_read(old books)
+      and Pager.set_word never called
+      and @has_counted(old self)
+  }
+
   // It has no refusals of its own.
   claim if fails Refusal(refusal) {
     (any register.buy failed Refusal(reason) { reason == refusal })
@@ -120,12 +131,44 @@ fn Summary.make_trade(edit self, edit books: Books, edit pager: Pager, trade: Tr
   }
 }
 
-// Makes the trade on a line that isn't empty. If the line is bad, it fails and changes nothing.
-fn Summary.carry_out(edit self, edit books: Books, edit pager: Pager, number: Int, line: [u8]) {
-  trade = parse(line) catch mistake { fail BadLine { number, problem: mistake.message } }
-  @make_trade(edit books, edit pager, trade) catch Refusal(refusal) {
-    fail BadLine { number, problem: refusal.message() }
+// Makes the trade on a line that isn't empty, or returns what's wrong with it.
+fn Summary.try_line(
+  edit self,
+  edit books: Books,
+  edit pager: Pager,
+  number: Int,
+  line: [u8],
+) -> BadLine? {
+  proved require if books.agrees { books.ledger.is_right() and books.ledger.has_right_sizes() }
+  claim if succeeds and books.agrees { books.ledger.is_right() and books.ledger.has_right_sizes() }
+
+  // It makes and counts the trade that's written there once, and no other.
+  claim before Summary.make_trade(_, _, _, trade) { trade.is_written_as(line) }
+  claim Summary.make_trade.calls.size <= 1
+  claim if succeeds { @has_counted(old self) }
+  claim if succeeds and result is none {
+    Summary.make_trade returned _ and @bought + @sold == old @bought + old @sold + 1
   }
+
+  // A bad line writes nothing and counts for nothing.
+  claim if succeeds and result is not none { self == old self and Pager.set_word never called }
+
+  // A line is bad only if it's malformed or its trade was refused, and the complaint says which.
+  claim if succeeds and result is some(bad) {
+    bad.number == number
+      and if parse(line) fails mistake {
+        bad.problem == mistake.message
+      } else {
+        any Summary.make_trade failed Refusal(refusal) { bad.problem == refusal.message() }
+      }
+  }
+
+  trade = parse(line) catch mistake { return BadLine { number, problem: mistake.message } }
+  @make_trade(edit books, edit pager, trade) catch Refusal(refusal) {
+    return BadLine { number, problem: refusal.message() }
+  }
+
+  none
 }
 
 // Makes the trades in order. Unless it skips the bad lines, it fails at the first, which abandons
@@ -139,17 +182,19 @@ pub fn apply(edit books: Books, edit pager: Pager, input: [u8], skips_bad: Bool)
       and books.ledger.has_right_sizes()
   }
 
-  // It makes every trade that's listed, in order, and no other.
-  claim before Summary.make_trade(_, _, _, trade) {
-    listed_on(lines_of(input)).get(Summary.make_trade.calls.size) is some(line)
-      and trade.is_written_as(line)
+  // It tries every line that isn't empty, once and in order, whether or not it skips the bad ones.
+  claim before Summary.try_line(_, _, _, number, line) {
+    lines_of(input).get(number - 1) == line
+      and line.size > 0
+      and Summary.try_line.calls.size == listed_on(lines_of(input)[..number - 1]).size
   }
 
   claim if succeeds {
-    Summary.make_trade.calls.size == listed_on(lines_of(input)).size
-      and Summary.make_trade never failed _
+    Summary.try_line.calls.size == listed_on(lines_of(input)).size
+      and Summary.try_line never failed _
   }
 
+  claim never uses Summary.make_trade except [Summary.try_line]
   claim never uses register.buy except [Summary.make_trade]
   claim never uses register.sell except [Summary.make_trade]
   claim never uses Pager.set_word except [register.buy, register.sell]
@@ -157,9 +202,19 @@ pub fn apply(edit books: Books, edit pager: Pager, input: [u8], skips_bad: Bool)
   // The summary counts exactly what those trades did.
   claim if succeeds { result.summary.has_counted(Summary {}) }
 
-  // A refusal gives the number of the first bad line, with empty lines counted.
-  claim if fails BadLine(bad) { bad.is_first_in(input) }
-  claim before Summary.make_trade { Summary.make_trade never failed _ }
+  // The lines that it skipped are just the bad ones, in order, each with its own complaint.
+  claim if succeeds {
+    result.skipped == found_bad() and (skips_bad or result.skipped.size == 0)
+  }
+
+  // No line goes missing, or is counted twice.
+  claim if succeeds {
+    result.summary.bought + result.summary.sold + result.skipped.size == Summary.try_line.calls.size
+  }
+
+  // A refusal gives the number of the first line that can't be skipped, with empty lines counted.
+  claim if fails BadLine(bad) { bad.has_stopped(input, skips_bad) }
+  claim before Summary.try_line { skips_bad or found_bad().size == 0 }
 
   // Input that stops inside a line is never accepted.
   claim if succeeds {
@@ -173,7 +228,9 @@ pub fn apply(edit books: Books, edit pager: Pager, input: [u8], skips_bad: Bool)
   lines = list.lines()
   var summary = Summary {}, skipped = List<BadLine>()
   for at, line in lines {
-    invariant Summary.make_trade.calls.size == listed_on(lines_of(input)[..at]).size
+    invariant Summary.try_line.calls.size == listed_on(lines_of(input)[..at]).size
+    invariant summary.bought + summary.sold + skipped.size == Summary.try_line.calls.size
+    invariant skipped == found_bad() and (skips_bad or skipped.size == 0)
     invariant summary.has_counted(Summary {})
     invariant if 0 < at == lines.size { list.last() == '\n' }
 
@@ -183,10 +240,9 @@ pub fn apply(edit books: Books, edit pager: Pager, input: [u8], skips_bad: Bool)
     }
 
     if line.is_empty() { continue }
-    summary.carry_out(edit books, edit pager, at + 1, line) catch BadLine(bad) {
-      if not skips_bad { fail bad }
-      skipped.push(bad)
-    }
+    bad = summary.try_line(edit books, edit pager, at + 1, line) else continue
+    if not skips_bad { fail bad }
+    skipped.push(bad)
   }
 
   proof if books.agrees { ledger.groups_are_right(books.ledger) }

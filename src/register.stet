@@ -88,6 +88,9 @@ pub fn buy(
       and now.has_right_counts()
   }
 
+  // It never reports a division.
+  claim if succeeds { result is not :divided(_) }
+
   // It's refused just if it's a second purchase that can't be added to the first, or else if the
   // company's total would be over 100%.
   claim if succeeds and books.agrees {
@@ -95,15 +98,21 @@ pub fn buy(
   }
 
   claim if fails Refusal(refusal) and books.agrees {
-    named = books.ledger.stake_named(owner_name, company_name)
-    if may_buy(was.holding(named), size) {
-      refusal is :oversubscribed(name, total)
-        and name == company_name
-        and total.units == was.sizes.units_in(named.company) + points_in(size).units
-        and total > 100
-    } else {
-      refusal == :already_held(owner_name, company_name)
-    }
+    named = was.stake_named(owner_name, company_name)
+    was.ids.has(company_name)
+      and if not was.ids.has(owner_name) or may_buy(was.holding(named), size) {
+        refusal is :oversubscribed(name, total)
+          and name == company_name
+          and total.units == was.sizes.units_in(named.company) + points_in(size).units
+          and total > 100
+      } else {
+        refusal == :already_held(owner_name, company_name)
+      }
+  }
+
+  // A refusal changes nothing.
+  claim if fails Refusal(_) {
+    books.has_only_read(old books) and Pager.set_word never called
   }
 
   // Every refusal comes before the first write, since a list may go on to commit after one.
@@ -205,10 +214,18 @@ pub fn sell(
       and now.has_right_counts()
   }
 
+  // It never reports a fusion.
+  claim if succeeds { result is not :fused(_) }
+
   // It's refused just if there's no such stake, or that much of it isn't known to be held.
   claim if succeeds and books.agrees { sale_refusal(was, owner_name, company_name, size) is none }
   claim if fails Refusal(refusal) and books.agrees {
     sale_refusal(was, owner_name, company_name, size) == refusal
+  }
+
+  // A refusal changes nothing.
+  claim if fails Refusal(_) {
+    books.has_only_read(old books) and Pager.set_word never called
   }
 
   // No company leaves its group, unless the stake was inside that group.
