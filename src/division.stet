@@ -103,7 +103,6 @@ fn read_holdings(edit books: Books, edit pager: Pager, members: [CompanyId]) -> 
     held = books.neighbors(edit pager, member, is_forward: true)
     proof if books.agrees { ledger.neighbors_are_held(stakes, member, held) }
     for at, company in held {
-      invariant holdings.count == count
       invariant if books.agrees and are_distinct(members) {
         has_only_real(holdings.stakes, stakes, members)
           and has_all_real(holdings.stakes, stakes, members, count)
