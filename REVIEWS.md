@@ -90,3 +90,76 @@ those parts are only tested, which README.md has to say.
 - The `buy` command swaps the owner and the company.
 - Opening a store reports damage when `seal` names its last commit.
 - Reports ignore the places that were recovered from the journal.
+
+## 2027-01-09, a second look, at d0f7a01
+
+Two more bugs, and neither loses data. The code hasn't changed since the review above, so its bugs and
+gaps still stand.
+
+### 1. A list of purchases with no circle in it can take minutes
+
+Banks have shareholders, funds hold firms, and each bank holds a stake in each fund:
+
+    lines() {
+      awk -v n=$1 -v m=$2 -v f="buy\t$3\n" \
+        'BEGIN { for (a = 0; a < n; a++) for (b = 0; b < m; b++) printf f, a, b, a }'
+    }
+    lines 400 400 'Holder %d-%d\tBank %d' > holders
+    lines 400 450 'Fund %d\tFirm %d' > firms
+    lines 400 400 'Bank %d\tFund %d' > funds
+    circles init s; cat holders firms funds | circles apply s --skip-bad
+    circles init t; cat holders funds firms | circles apply t --skip-bad
+
+- Right: seconds, in either order. The ticket asks that of 500,000 purchases, and README.md gives about
+  100,000 a second. It and NOTES.md warn of slow sales and large groups, and here there are none.
+- Seen: those 500,000 purchases took 20 s into `s`, and 0.6 s into `t`. With 900 and 950 in place of
+  400 and 450, there are 2.5 million, a size that README.md quotes. Without `--skip-bad`, and on a
+  busier machine, those took **263 s against 5 s**. Both orders left the same stakes, and passed `check`.
+- Also slow with no circle: a bank with 250,000 owners and a fund with 250,000 holdings took turns to
+  buy and sell a stake in each other. Those 1,000 trades took 17 s.
+
+Those cases have widely owned companies buying stakes in ones with many holdings. Ten other lists,
+also without circles and named below, took 4 s at most.
+
+### 2. A later report overtakes a waiting change, if another command is waiting too
+
+    awk 'BEGIN { for (i = 0; i < 1000000; i++) printf "buy\tA%d\tB%d\n", i, i }' > long
+    circles init s; circles buy s X Y
+    circles apply s long & sleep 0.4     # still running
+    circles stats s & sleep 0.2          # waits
+    circles buy s Y X & sleep 0.2        # waits, and will close a circle
+    circles together s X Y; wait
+
+- Right: `yes`. NOTES.md says that a change waits for the commands that are using its store, "and
+  reports that start meanwhile wait for it". README.md lists that as tested.
+- Seen: `no` in five runs of five, which is the answer from before the purchase. Without the `stats`
+  line it was `yes` in all five. With `circles buy s P Q` in its place, it was `no` in six runs of ten.
+
+### More gaps, for the owner to decide
+
+- **A command that has waited 10 s advises ending the one that it's waiting for.** It prints `waiting for
+  the lock on s: end the run that has it`, though that may be a healthy `apply`, whose work would then be
+  thrown away. The words are the library's. Left alone, the command carried on and succeeded.
+- **A backup made of hard links (`cp -al`) isn't a backup.** Later purchases in the store showed up in
+  it. Should NOTES.md say to copy the files?
+
+### Tried, and found right
+
+- 1,754 runs of the built `apply`, `init` and `stakes`, with an I/O error, a full disk, an interruption
+  or SIGTERM injected by `strace` at each file operation in turn. The stores were sound, torn or without
+  `seal`. Each was left with all of the change or none, and took the next one. `apply`'s exit code always
+  agreed. An `init` that exits with 2 may still have made its empty store.
+- Three stores that grew and shrank over 1,000 commits each, with 270,000 lines in all, names longer than
+  a page and changing cache sizes. The skipped lines, stakes, groups, counts and a threshold matched a
+  separate model.
+- 500,000 purchases as a random hierarchy, a local one, a dense one, a grid, three depths of layers, and
+  a register with hubs in three orders. A list of 374,250 that was built to be slow took 37 s.
+- Ten million random purchases, which make a store of 1 GB. They took 128 s with a cache that held it,
+  and passed `check`. With the default cache they took 422 s, and gave the same summary.
+- Input that paused for 130 s inside a line, and output and a lock that were held up as long. Closed
+  standard streams, a named pipe, UTF-16, and two lists with byte-order marks joined together.
+- Store paths with `..`, links, line ends and bytes that aren't UTF-8. Names that look like options.
+  `init` in a folder with someone else's `journal` or `pages`, which it refuses. The files' owners and
+  modes, which a change keeps. A store whose own files are links out of its folder is refused, with 2.
+
+Not tried: real power cuts, a network disk, and running as a second user.
