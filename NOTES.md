@@ -2,10 +2,7 @@
 
 ## Open questions about the spec
 
-- Should `apply --skip-bad` load a list whose last line has no line end? The ticket skips any line
-  that `apply` would stop at, but rule 7 refuses a list that's cut off, and the ticket doesn't name
-  that rule. So it's still refused whole, with exit code 1. Skipping that line would save part of a
-  list as a success, and the lines that were lost after it would be neither made nor reported.
+None.
 
 ## Rules that must always hold
 
