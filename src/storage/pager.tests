@@ -132,3 +132,25 @@ test "a store is never made over another, even if that has lost its journal" {
   expect view("store", 1, (edit pager) => pager.word(0, 0)) fails Damage { .. }
   expect create("store") fails :store_exists
 }
+
+fn first_word(store: Path) -> u32 { view(store, 1, (edit pager) => pager.word(0, 0)) }
+
+test "a backup that's moved into a store's place gets none of the changes that had started" {
+  create("store")
+  create("backup")
+  _ = tasks.map_index(3, task => {
+    _ = tasks.sleep(100ms * task)
+    if task < 2 {
+      change("store", 1, (edit pager) => {
+        _ = tasks.sleep(1s)
+        count = pager.word(0, 0)
+        pager.set_word(0, 0, count + 1)
+      })
+    } else {
+      io.rename("store", "old")
+      io.rename("backup", "store")
+    }
+  })
+
+  expect (first_word("old"), first_word("store")) == (2, 0)
+}
