@@ -28,6 +28,38 @@ claim never uses pager.Pager.set_word except [
   Books.uncount_stake,
 ]
 
+// A command uses one store throughout. It finds a folder by its path once at most, and reaches no
+// file but through that folder, apart from a list of trades.
+claim before io.Folder.open_to_read(_) { has_opened_no_folder() }
+claim before io.Folder.open_to_edit(_) { has_opened_no_folder() }
+claim before io.Folder.open_or_create(_) { has_opened_no_folder() }
+claim never uses files except [
+  io.reader_or_stdin,
+  io.Reader.read_all,
+  io.Folder.open_to_read,
+  io.Folder.open_to_edit,
+  io.Folder.open_or_create,
+  io.Folder.lock,
+  io.Folder.exists,
+  io.Folder.stat,
+  io.Folder.read,
+  io.Folder.save,
+  io.Folder.open,
+  io.Folder.open_to_write,
+  io.File.lock,
+  io.File.size,
+  io.File.read_exact,
+  io.File.write_at,
+  io.File.resize,
+  io.File.sync,
+]
+
+spec fn has_opened_no_folder() -> Bool {
+  not io.Folder.open_to_read called
+    and not io.Folder.open_to_edit called
+    and not io.Folder.open_or_create called
+}
+
 // Keeps companies that own one another in groups. STORE is a folder.
 data Options {
   cache_pages: CacheSize = 65_536,  // keep at most N pages of 4 KB in memory

@@ -1,4 +1,6 @@
 // These tests run the real main on a simulated machine.
+import file_details
+import sim
 import server/scenarios {
   CommandResult, check_all_or_nothing, check_concurrent, main_host, power_loss, read_file_bytes,
   remove_file, run_command, start_command, write_file,
@@ -836,6 +838,48 @@ test "two lists at once skip what the earlier one bought" with scenarios {
   })
 }
 
+// ## Stores that are moved while they're in use
+
+// A way to put the store in the folder a, and later the one in b, at the path s.
+type Swap = renaming | linking
+
+fn Swap.put_in_place(self, store: Path) {
+  if self is :renaming { io.rename(store, "s") } else { file_details.make_symlink(store, "s") }
+}
+
+fn Swap.take_away(self, store: Path) {
+  if self is :renaming { io.rename("s", store) } else { io.remove("s") }
+}
+
+test "a command uses one store, whenever another takes its place" with scenarios {
+  set_time_limit(120s)
+  (swap, is_change, operation) = (each(Swap.all), each(true, false), each(1..=50))
+  scenarios.run(main, autostart: false, () => {
+    for step in ["init a", "buy a A B", "init b", "buy b C D", "buy b C E"] { _ = output_of(step) }
+    (a_files, b_files) = (store_files("a"), store_files("b"))
+    swap.put_in_place("a")
+    (printed, swapped) = sim.pause_at_file_operation(
+      operation,
+      1m,
+      () => output_of(if is_change { "buy s X Y" } else { "stakes s" }),
+      _ => {
+        swap.take_away("a")
+        swap.put_in_place("b")
+      },
+    )
+
+    if operation == 50 { expect swapped is none }  // So no operation was left out.
+    swap.take_away(if swapped is none { "a" } else { "b" })
+    if not is_change {
+      expect printed is "A\tB\n" | "C\tD\nC\tE\n"
+    } else if store_files("b") == b_files {
+      expect output_of("stakes a") == "A\tB\nX\tY\n"
+    } else {
+      expect output_of("stakes b") == "C\tD\nC\tE\nX\tY\n" and store_files("a") == a_files
+    }
+  })
+}
+
 // ## Damage
 
 // For a store with the stakes AB, BA and BC.
@@ -910,8 +954,8 @@ const store_commands: List<Text> = [
   "list s --at-least 1",
 ]
 
-fn store_files() -> List<List<u8>?> {
-  ["journal", "pages", "seal"].map(name => read_file_bytes("s/{name}"))
+fn store_files(store: Str = "s") -> List<List<u8>?> {
+  ["journal", "pages", "seal"].map(name => read_file_bytes("{store}/{name}"))
 }
 
 // Every command reports the damage, and leaves the files as they are.
