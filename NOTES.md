@@ -27,6 +27,8 @@ None.
     as skipped, and never both.
 13. A list with no bad line leaves the same companies, stakes and groups with `--skip-bad` as
     without it.
+14. A change that I was told is saved is in the store that it ran on, and harms no other, even if
+    folders were renamed or links repointed meanwhile.
 
 ## Other rules
 
@@ -71,6 +73,9 @@ None.
 - A change waits for the commands that are using its store, for as long as they take, and reports
   that start meanwhile wait for it. Otherwise reports run side by side, and they never write.
   Changes that are waiting together go in no fixed order.
+- A command uses the store that's at its path when it begins to wait, and follows that folder if it's
+  moved. `apply` reads its whole list before that. If the folder is removed, a change exits with 2,
+  or with 4 during the commit itself. The store's three files can't be symbolic links.
 - If a command is killed during its commit, or exits with 4, a report may show a change that a power
   cut could still take back whole. The next `buy`, `sell` or `apply` makes it durable.
 - A change that fails or is refused may leave spare pages in `pages`, until the next change frees

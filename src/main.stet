@@ -33,6 +33,7 @@ claim never uses pager.Pager.set_word except [
 claim before io.Folder.open_to_read(_) { has_opened_no_folder() }
 claim before io.Folder.open_to_edit(_) { has_opened_no_folder() }
 claim before io.Folder.open_or_create(_) { has_opened_no_folder() }
+
 claim never uses files except [
   io.reader_or_stdin,
   io.Reader.read_all,

@@ -4,7 +4,7 @@
 // each seal is also copied to a file of its own, and a journal that stops short of that is damaged.
 // The copy is durable before a commit is reported as saved. A crash in between leaves it behind the
 // journal, and nothing puts it ahead.
-import io
+import io { Folder }
 import ./damage { Damage }
 import ./journal_format { Commit, PageMap, Replay, decode_seal, encode_commit, encode_seal }
 
@@ -12,36 +12,36 @@ import ./journal_format { Commit, PageMap, Replay, decode_seal, encode_commit, e
 pub data Uncertain { cause: io.Error }
 
 // A journal that's ready for one more commit. All that it holds already is durable.
-pub type Journal { folder: Path, file: io.File, size: Size, next_number: u64 }
+pub type Journal { folder: read Folder, file: io.File, size: Size, next_number: u64 }
 
 // A journal is left to grow by this many places beyond twice what a new copy would list.
 const slack = 1024
 
-fn path_in(folder: Path) -> Path { "{folder}/journal" }
-fn seal_path_in(folder: Path) -> Path { "{folder}/seal" }
+const file_name = "journal"
+const seal_name = "seal"
 
-pub fn exists(folder: Path) -> Bool { io.exists(path_in(folder)) }
-pub fn has_seal_copy(folder: Path) -> Bool { io.exists(seal_path_in(folder)) }
+pub fn exists(folder: Folder) -> Bool { folder.exists(file_name) }
+pub fn has_seal_copy(folder: Folder) -> Bool { folder.exists(seal_name) }
 
-pub fn create(folder: Path) {
+pub fn create(folder: Folder) {
   _ = start_afresh(folder, Commit { number: 0, places: Map() })
 }
 
 // Returns the number of a commit that's known to have been saved.
-fn read_seal_copy(folder: Path) -> u64? {
+fn read_seal_copy(folder: Folder) -> u64? {
   claim if succeeds {
-    every io.read(_, _) returned contents {
+    every Folder.read(_, _, _) returned contents {
       every number: u64 {
         if journal_format.seal_of(number).is_prefix_of(contents) { result == number }
       }
     }
   }
 
-  seal = io.read(seal_path_in(folder)) catch io.Error { reason: :missing, .. } { return none }
+  seal = folder.read(seal_name) catch io.Error { reason: :missing, .. } { return none }
   decode_seal(seal)
 }
 
-fn replay(folder: Path) -> Replay {
+fn replay(folder: Folder) -> Replay {
   claim if succeeds {
     last journal_format.replay returned found and identical(result, found)
   }
@@ -51,7 +51,7 @@ fn replay(folder: Path) -> Replay {
     any read_seal_copy(_) returned sealed { (sealed else 0) <= result.last_number }
   }
 
-  state = journal_format.replay(io.read(path_in(folder)))
+  state = journal_format.replay(folder.read(file_name))
   if read_seal_copy(folder) is some(sealed) and sealed > state.last_number {
     fail Damage { problem: "the journal has lost commit {sealed}" }
   }
@@ -60,7 +60,7 @@ fn replay(folder: Path) -> Replay {
 }
 
 // Returns where each page is. It writes nothing, even after a crash.
-pub fn read_places(folder: Path) -> PageMap {
+pub fn read_places(folder: Folder) -> PageMap {
   claim if succeeds {
     last replay returned found and identical(result, found.places)
   }
@@ -69,7 +69,7 @@ pub fn read_places(folder: Path) -> PageMap {
 }
 
 // Recovers the journal if it needs that, and returns it with the place of each page.
-pub fn open_to_commit(folder: Path) -> (Journal, PageMap) {
+pub fn open_to_commit(folder: Folder) -> (Journal, PageMap) {
   // A new copy of the journal lists all that was recovered from the old one.
   claim before start_afresh(_, commit) {
     last replay returned found
@@ -102,29 +102,29 @@ pub fn open_to_commit(folder: Path) -> (Journal, PageMap) {
   (open_at_end(folder, next_number), state.places)
 }
 
-fn open_at_end(folder: Path, next_number: u64) -> Journal {
-  file = io.open_to_write(path_in(folder), create: false)
+fn open_at_end(folder: Folder, next_number: u64) -> Journal {
+  file = folder.open_to_write(file_name, create: false)
   size = file.size()
   Journal { folder, file, size, next_number }
 }
 
 // Replaces the journal with one that has a single commit, which lists every page.
-fn start_afresh(folder: Path, commit: Commit) -> Journal {
+fn start_afresh(folder: Folder, commit: Commit) -> Journal {
+  from folder
   claim before Journal.seal(_, sealed) {
-    sealed == commit.number and any io.save(path, _, is_durable) returned _ {
-      path.bytes == path_in(folder).bytes and is_durable
-    }
+    sealed == commit.number
+      and any Folder.save(_, name, _, _, is_durable) returned _ { name == file_name and is_durable }
   }
 
   claim if succeeds { Journal.seal returned _ }
   claim if succeeds { result.next_number == commit.number + 1 }
-  claim before io.save(path, contents, _) {
-    path.bytes == seal_path_in(folder).bytes or journal_format.begins_with(contents, [
+  claim before Folder.save(_, name, contents, _, _) {
+    name == seal_name or journal_format.begins_with(contents, [
       journal_format.Entry { commit, start: journal_format.signature.size, end: contents.size },
     ])
   }
 
-  io.save(path_in(folder), concat([journal_format.signature, encode_commit(commit)]))
+  folder.save(file_name, concat([journal_format.signature, encode_commit(commit)]))
   var journal = open_at_end(folder, commit.number + 1)
   journal.seal(commit.number)
   journal
@@ -138,15 +138,13 @@ fn Journal.append(edit self, bytes: [u8]) {
 // Marks a commit as saved. It has to be durable already.
 fn Journal.seal(edit self, number: u64) {
   claim if succeeds {
-    any io.save(path, contents, is_durable) returned _ {
-      path.bytes == seal_path_in(old @folder).bytes
-        and contents == journal_format.seal_of(number)
-        and is_durable
+    any Folder.save(_, name, contents, _, is_durable) returned _ {
+      name == seal_name and contents == journal_format.seal_of(number) and is_durable
     }
   }
 
   seal = encode_seal(number)
-  io.save(seal_path_in(@folder), seal)
+  @folder.save(seal_name, seal)
   @append(seal)
 }
 

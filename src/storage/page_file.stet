@@ -1,7 +1,7 @@
 // The file of pages. It's a row of slots, and each slot is either saved, which means that the
 // journal names it, or spare. Only spare slots are written, so no crash can harm a saved page.
 import crc
-import io
+import io { Folder }
 import ./damage { Damage }
 import ./journal_format { PageMap, Place }
 
@@ -17,37 +17,33 @@ pub type PageFile {
 }
   claim every _, place in @saved { place.slot < @is_saved.size and @is_saved[place.slot] }
 
-fn path_in(folder: Path) -> Path { "{folder}/pages" }
+const file_name = "pages"
 
-pub fn has_pages(folder: Path) -> Bool { io.stat(path_in(folder)) is some(stat) and stat.size > 0 }
+pub fn has_pages(folder: Folder) -> Bool { folder.stat(file_name) is some(stat) and stat.size > 0 }
 
-pub fn create(folder: Path) { _ = io.open_to_write(path_in(folder)) }
+pub fn create(folder: Folder) { _ = folder.open_to_write(file_name) }
 
 // The file is made before the journal, so no crash leaves a store without it.
-fn open(folder: Path, may_write: Bool) -> io.File {
+fn open(folder: Folder, may_write: Bool) -> io.File {
   {
-    if may_write {
-      io.open_to_write(path_in(folder), create: false)
-    } else {
-      io.open(path_in(folder))
-    }
+    if may_write { folder.open_to_write(file_name, create: false) } else { folder.open(file_name) }
   } catch io.Error { reason: :missing, .. } {
     fail Damage { problem: "the page file is missing" }
   }
 }
 
 // Locks the file until the result is dropped. It's the only one of a store's that's never replaced.
-pub fn lock(folder: Path, is_shared: Bool) -> io.File {
+pub fn lock(folder: Folder, is_shared: Bool) -> io.File {
   file = open(folder, may_write: not is_shared)
   file.lock(shared: is_shared)
   file
 }
 
-pub fn open_to_read(folder: Path, saved: PageMap) -> PageFile {
+pub fn open_to_read(folder: Folder, saved: PageMap) -> PageFile {
   with_saved_slots(open(folder, may_write: false), saved)
 }
 
-pub fn open_to_write(folder: Path, saved: PageMap) -> PageFile {
+pub fn open_to_write(folder: Folder, saved: PageMap) -> PageFile {
   claim if succeeds { identical(result.saved, saved) }
   claim before io.File.resize(_, size) {
     every _, place in saved { (place.slot + 1) * page_size <= size }

@@ -6,9 +6,9 @@ with Fs, Disk, FileInfo, FileControl = FakeDisk.new()
 fn page_of(byte: u8) -> List<u8> { List.filled(page_size, byte) }
 
 // Writes five pages, each filled with its number, and returns a map that names only the odd ones.
-fn save_odd_pages() -> PageMap {
-  create(".")
-  var pages = open_to_write(".", Map()), saved = PageMap()
+fn save_odd_pages(folder: Folder) -> PageMap {
+  create(folder)
+  var pages = open_to_write(folder, Map()), saved = PageMap()
   for number in 0..5 {
     place = pages.write(page_of(u8(number)), none)
     if number % 2 == 1 { saved[PageId { area: 0, number: u32(number) }] = place }
@@ -18,8 +18,9 @@ fn save_odd_pages() -> PageMap {
 }
 
 test "new pages fill the spare slots, and leave the saved ones alone" {
-  saved = save_odd_pages()
-  var pages = open_to_write(".", saved)
+  folder = Folder.open_to_edit(".")
+  saved = save_odd_pages(folder)
+  var pages = open_to_write(folder, saved)
   expect io.read("pages").size == 4 * page_size
 
   first = pages.write(page_of(9), none)
@@ -30,10 +31,11 @@ test "new pages fill the spare slots, and leave the saved ones alone" {
 }
 
 test "a changed byte or a missing end is damage" {
-  saved = save_odd_pages()
+  folder = Folder.open_to_edit(".")
+  saved = save_odd_pages(folder)
   io.open_to_write("pages").write_at(page_size + 100, [77])
-  expect open_to_read(".", saved).read(saved.values()[0]) fails Damage { .. }
+  expect open_to_read(folder, saved).read(saved.values()[0]) fails Damage { .. }
 
   io.open_to_write("pages").resize(4 * page_size - 1)
-  expect open_to_read(".", saved) fails Damage { .. }
+  expect open_to_read(folder, saved) fails Damage { .. }
 }

@@ -3,7 +3,7 @@
 // A changed page goes to a spare slot when it leaves the cache, so a change may be far larger than
 // memory. None of it counts until one commit in the journal lists the new places.
 import crc
-import io
+import io { Folder }
 import ./damage { Damage }
 import ./journal { Journal }
 import ./journal_format { Area, PageId, PageMap, area_count }
@@ -67,9 +67,9 @@ spec fn lists(places: PageMap, page: PageId, checksum: u32) -> Bool {
 }
 
 // Makes an empty store, and the folder if it's missing.
-pub fn create(folder: Path) {
-  io.make_folders(folder)
-  _lock = io.Folder.open_to_edit(folder).lock()
+pub fn create(path: Path) {
+  folder = Folder.open_or_create(path)
+  _lock = folder.lock()
 
   // Pages without a journal are somebody's data too.
   if journal.exists(folder) or has_had_journal(folder) { fail FolderProblem.store_exists }
@@ -78,11 +78,20 @@ pub fn create(folder: Path) {
 }
 
 // A store has its journal before it has any pages, or a copy of a seal.
-fn has_had_journal(folder: Path) -> Bool {
+fn has_had_journal(folder: Folder) -> Bool {
   page_file.has_pages(folder) or journal.has_seal_copy(folder)
 }
 
-fn lock_store(folder: Path, is_shared: Bool) -> io.Lock {
+// The open folder stays the same store, wherever its path leads later.
+fn open_folder(path: Path, may_write: Bool) -> Folder {
+  {
+    if may_write { Folder.open_to_edit(path) } else { Folder.open_to_read(path) }
+  } catch io.Error { reason: :missing | :not_folder, .. } {
+    fail FolderProblem.no_store
+  }
+}
+
+fn lock_store(folder: Folder, is_shared: Bool) -> io.Lock {
   // Ask this first, since another run may be making the store.
   needs_journal = has_had_journal(folder)
   if not journal.exists(folder) {
@@ -92,19 +101,16 @@ fn lock_store(folder: Path, is_shared: Bool) -> io.Lock {
 
   // A change holds this while it waits, so that later readers can't keep getting in ahead of it.
   _turn = page_file.lock(folder, is_shared)
-  if is_shared {
-    io.Folder.open_to_read(folder).lock(shared: true)
-  } else {
-    io.Folder.open_to_edit(folder).lock()
-  }
+  folder.lock(shared: is_shared)
 }
 
 // Runs `look` on the last commit. Readers run side by side, and wait for a change to end.
 pub fn view<T: Owned, E>(
-  folder: Path,
+  path: Path,
   cache_size: CacheSize,
   look: fn(edit Pager) -> T fails E | io.Error | Damage | Full,
 ) -> T {
+  folder = open_folder(path, may_write: false)
   _lock = lock_store(folder, is_shared: true)
   saved = journal.read_places(folder)
   var pager = Pager { file: page_file.open_to_read(folder, saved), saved, cache_size }
@@ -113,7 +119,7 @@ pub fn view<T: Owned, E>(
 
 // Runs `work`, and commits all that it wrote. If `work` fails, nothing is changed.
 pub fn change<T: Owned, E>(
-  folder: Path,
+  path: Path,
   cache_size: CacheSize,
   work: fn(edit Pager) -> T fails E | io.Error | Damage | Full,
 ) -> T {
@@ -127,6 +133,7 @@ pub fn change<T: Owned, E>(
   // If it fails, it has added no commit, unless the journal itself failed.
   claim if fails { Journal.commit never returned _ }
 
+  folder = open_folder(path, may_write: true)
   _lock = lock_store(folder, is_shared: false)
   (log, saved) = journal.open_to_commit(folder)
   var pager = Pager { file: page_file.open_to_write(folder, saved), saved, cache_size }
