@@ -661,6 +661,45 @@ test "a list with no bad line leaves the same pages with the option as without i
   })
 }
 
+// ## Names that look alike
+
+const bad_name = "a name must not be empty, have control characters, or begin or end with a space"
+
+const look_alike =
+  "a name must be in Unicode form NFC, with no invisible character or no-break space"
+
+test "a name that could pass for another can't hide a circle" with scenarios {
+  with_store("", () => {
+    trades = as_lines([
+      "buy\tCaf\u{e9}\tBolt",
+      "buy\tBolt\tCafe\u{301}",
+      "buy\tBolt\tCaf\u{e9}\u{200b}",
+      "buy\tCrane\u{a0}Ltd\tBolt\t0",
+      "buy\t\u{feff}Bolt\tCaf\u{e9}",
+      "buy\tBo\u{2060}lt\tCaf\u{e9} ",
+      "sell\tBolt\tCafe\u{301}",
+      "buy\tBolt\tCaf\u{e9}\t10",
+      "buy\tMi\u{200c}nu\tBolt",
+    ])
+
+    expect output_of("apply s --skip-bad", trades) == as_lines([
+      "line 2: {look_alike}",
+      "line 3: {look_alike}",
+      "line 4: {look_alike}",
+      "line 5: {look_alike}",
+      "line 6: {bad_name}",
+      "line 7: no company is named Cafe\u{301}",
+      "3 bought, 0 sold, 1 fusion, 0 divisions, 6 skipped",
+    ])
+
+    outcome = run_command("buy s Bolt Ac\u{ad}me")
+    expect outcome.exit_code == 2 and outcome.stdout == "" and outcome.stderr.contains("NFC")
+    expect run_command("apply s", input: "buy\tBolt\tDelta\nbuy\tDelta\tBo\u{2060}lt\t5\n")
+      == failure(1, "line 2: {look_alike}")
+    expect output_of("stakes s") == "Bolt\tCaf\u{e9}\t10\nCaf\u{e9}\tBolt\nMi\u{200c}nu\tBolt\n"
+  })
+}
+
 // ## Stores and command lines
 
 // The first version made this store, which has no copy of its seal. Don't make it again to get this
