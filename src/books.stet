@@ -9,7 +9,7 @@
 import ./groups
 import ./layout { CompanyId, GroupId, link_count, links, stakes }
 import ./ledger { Holding, Ledger, Sizes, is_reordered, keeps_order, neighbors_in }
-import ./names { Name }
+import ./names { Name, PlainName }
 import ./order
 import ./percent { Percent, Points, points_in }
 import ./routes { Stake, holds }
@@ -63,7 +63,12 @@ pub fn Books.find_company(edit self, edit pager: Pager, name: Name) -> CompanyId
 }
 
 // Adds a company in a group of its own, which goes first in the order, or else last.
-pub fn Books.add_company(edit self, edit pager: Pager, name: Name, is_first: Bool) -> CompanyId {
+pub fn Books.add_company(
+  edit self,
+  edit pager: Pager,
+  name: PlainName,
+  is_first: Bool,
+) -> CompanyId {
   proved require if @agrees { not @ledger.ids.has(name) }
   claim if succeeds {
     identical(@ledger, (old @ledger).with_company(name, result, @ledger.group(result)))

@@ -19,6 +19,19 @@ pub fn is_name(text: Str) -> Bool {
     and not text.chars.any(char => char.is_unsafe_to_print())
 }
 
+// A name that a purchase may use. Any other could look just like a different company's. Older
+// stores may have such names, so sales and reports take any Name.
+pub type PlainName = Text
+  where is_plain(it), "must be in Unicode form NFC, with no invisible character or no-break space",
+    is_name(it), "must not be empty, have control characters, or begin or end with a space"
+
+pub fn is_plain(name: Str) -> Bool {
+  unicode.nfc(name) == name
+    and not name.chars.any(
+      char => char is '\u{a0}' | '\u{ad}' | '\u{200b}' | '\u{2060}' | '\u{feff}'
+    )
+}
+
 fn hash_of(name: Str) -> u32 { xxh.xxh32(name) }
 
 pub fn find_company(edit pager: Pager, name: Name) -> CompanyId? {
@@ -28,7 +41,7 @@ pub fn find_company(edit pager: Pager, name: Name) -> CompanyId? {
 }
 
 // Adds a record for a name that has none.
-pub fn add_company(edit pager: Pager, name: Name) -> CompanyId {
+pub fn add_company(edit pager: Pager, name: PlainName) -> CompanyId {
   size = u32.of(name.size) else fail Full {}
   start = name_word.table.add_run(edit pager, name.size.ceil_div(4))
   for at in 0..name.size by 4 {

@@ -13,6 +13,22 @@ test is_name {
   "Acme\nBolt"          => false
 }
 
+test is_plain {
+  "Soci\u{e9}t\u{e9} 株式会社" => true
+  "Mi\u{200c}nu"               => true
+  "\u{fb01}rm"                 => true  // NFC keeps a ligature.
+  "x\u{323}\u{301}"            => true  // No one character has these accents.
+  "x\u{301}\u{323}"            => false
+  "Cafe\u{301}"                => false
+  "\u{212b}ngstr\u{f6}m"       => false
+  "\u{1112}\u{1161}\u{11ab}"   => false
+  "P\u{a0}Q"                   => false
+  "Ac\u{ad}me"                 => false
+  "U\u{200b}"                  => false
+  "Bo\u{2060}lt"               => false
+  "\u{feff}Bolt"               => false
+}
+
 fn expect_round_trip(names: [Name]) {
   in_new_store((edit pager) => {
     for name in names {

@@ -8,7 +8,7 @@ import ./fusion
 import ./groups
 import ./layout { CompanyId }
 import ./ledger { Holding, Ledger, is_before }
-import ./names { Name }
+import ./names { Name, PlainName }
 import ./order
 import ./percent { Percent, Points, points_in, whole }
 import ./routes { Stake, holds, reaches }
@@ -39,7 +39,12 @@ pub type Regrouping = unchanged | fused(Size) | divided(Size)
 
 // A new owner goes first in the order, and any other new company last, so that its first stake
 // needs no search.
-fn add_newcomer(edit books: Books, edit pager: Pager, name: Name, is_owner: Bool) -> CompanyId {
+fn add_newcomer(
+  edit books: Books,
+  edit pager: Pager,
+  name: PlainName,
+  is_owner: Bool,
+) -> CompanyId {
   spec was = old books.ledger
   proved require if books.agrees { was.is_right() and not was.ids.has(name) }
   claim if succeeds and books.agrees {
@@ -68,8 +73,8 @@ spec fn may_buy(held: Holding, size: Percent?) -> Bool {
 pub fn buy(
   edit books: Books,
   edit pager: Pager,
-  owner_name: Name,
-  company_name: Name,
+  owner_name: PlainName,
+  company_name: PlainName,
   size: Percent? = none,
 ) -> Regrouping {
   spec was = old books.ledger
