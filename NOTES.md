@@ -29,6 +29,8 @@ None.
     without it.
 14. A change that I was told is saved is in the store that it ran on, and harms no other, even if
     folders were renamed or links repointed meanwhile.
+15. No purchase records a name that isn't in Unicode form NFC, or that has U+00A0, U+00AD, U+200B,
+    U+2060 or U+FEFF. A stake that's already recorded under one can still be found and sold.
 
 ## Other rules
 
@@ -54,6 +56,8 @@ None.
   is UTF-8, isn't empty, has no control characters, and doesn't begin or end with a space. Line
   separators and marks that change the direction of text count as control characters. On the
   command line, one that begins with a dash goes after `--`.
+- Rule 15 also refuses a purchase that would add to a stake under such a name, or that names such a
+  company that's already in the store.
 - Names are trusted. The index's hash has no secret, so names that are chosen to collide are slow:
   40,000 of them took 18 s to add.
 - A sale may take time in proportion to the size of its group, even if only one company leaves it.
@@ -62,7 +66,9 @@ None.
 - `apply` ignores empty lines and a byte-order mark at the start. Input that's empty, or only that
   mark, makes no trades and succeeds. A CR alone isn't a line end.
 - `apply` reports the first bad line, by its number in the input with empty lines counted. On the
-  last line, a missing line end comes before any other complaint. A bad name comes before a bad size.
+  last line, a missing line end comes before any other complaint. A malformed name comes before one
+  that rule 15 refuses, and that comes before a bad size. A no-break space at either end of a name
+  counts as malformed there, though `buy` gives the complaint about NFC.
 - With `--skip-bad`, a line is judged once, after the trades that were made before it, so skipping
   one can make a later one bad. The number skipped has commas, as in `3,483`, and a line's has none.
 - `--skip-bad` prints the skipped lines only once the trades are saved. So a list that's cut off gets

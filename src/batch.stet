@@ -2,7 +2,7 @@
 // perhaps a size, with tabs between them, and ends in LF or CR LF.
 import ./books { Books }
 import ./ledger
-import ./names { Name, is_name }
+import ./names { Name, is_name, is_plain }
 import ./percent { Percent }
 import ./register { Refusal }
 import ./storage/pager { Pager }
@@ -14,13 +14,16 @@ pub data Outcome { summary: Summary, skipped: List<BadLine> }
 pub fn BadLine.message(self) -> Text { "line {@number}: {@problem}" }
 
 type Verb = buy | sell
+
 data Trade { verb: Verb, owner: Name, company: Name, size: Percent? }
+  where verb is :sell or (is_plain(owner) and is_plain(company))
 
 table Mistake | message: Str {
   no_line_end | "it has no line end, so the input may have been cut off"
   not_utf8    | "it isn't UTF-8"
   bad_shape   | "expected buy or sell, an owner and a company, with tabs between them"
   bad_name    | "a name must not be empty, have control characters, or begin or end with a space"
+  look_alike  | "a name must be in Unicode form NFC, with no invisible character or no-break space"
   bad_size    | "a size must be above 0 and at most 100, in digits with up to four after a point"
 }
 
@@ -76,12 +79,16 @@ spec fn BadLine.has_stopped(self, input: [u8], skips_bad: Bool) -> Bool {
 fn parse(line: [u8]) -> Trade {
   claim if succeeds { result.is_written_as(line) }
 
+  // A sale may use any name that a store could have.
+  claim if fails Mistake.look_alike { line.starts_with("buy\t") }
+
   text = line.utf8() else fail Mistake.not_utf8
   fields = text.split('\t').list()
   if fields.size > 4 { fail Mistake.bad_shape }
   [word, owner, company, ..] = fields else fail Mistake.bad_shape
   verb = Verb.from_name(word) else fail Mistake.bad_shape
   if not is_name(owner) or not is_name(company) { fail Mistake.bad_name }
+  if verb is :buy and not (is_plain(owner) and is_plain(company)) { fail Mistake.look_alike }
   written = fields.get(3) else return Trade { verb, owner, company, size: none }
   size = percent.parse(written) else fail Mistake.bad_size
   Trade { verb, owner, company, size }

@@ -5,7 +5,7 @@ import system
 import ./audit
 import ./batch { BadLine, Outcome, Summary }
 import ./books { Books }
-import ./names { Name }
+import ./names { Name, PlainName }
 import ./percent { Percent }
 import ./register { Refusal, Regrouping }
 import ./reports
@@ -70,7 +70,7 @@ data Options {
 type Command =
   | init(store: cli.File)  // make an empty store
   // record a stake, or add to it
-  | buy(store: cli.File, owner: Name, company: Name, percent: Percent?)
+  | buy(store: cli.File, owner: PlainName, company: PlainName, percent: Percent?)
   // remove all or part of one
   | sell(store: cli.File, owner: Name, company: Name, percent: Percent?)
   | apply(store: cli.File, file: cli.File?, Skipping)  // make a list of trades in one commit

@@ -261,12 +261,13 @@ test "apply's summary prints each of its numbers in its place" (numbers: [Size; 
   expect printed.words().filter_map(word => word.to_int()) == [bought, sold, fusions, divisions]
 }
 
-table Fault | line: Str       | problem: Str {
-  held      | "buy\tA\tB"     | "A already holds a stake in B"
-  not_held  | "sell\tB\tA"    | "B holds no stake in A"
-  unknown   | "sell\tA\tZ"    | "no company is named Z"
-  blank     | " "             | "expected buy or sell, an owner and a company, with tabs between them"
-  stray_cr  | "buy\tA\tC\r\r" | "a name must not be empty, have control characters, or begin or end with a space"
+table Fault | line: Str           | problem: Str {
+  held      | "buy\tA\tB"         | "A already holds a stake in B"
+  not_held  | "sell\tB\tA"        | "B holds no stake in A"
+  unknown   | "sell\tA\tZ"        | "no company is named Z"
+  blank     | " "                 | "expected buy or sell, an owner and a company, with tabs between them"
+  invisible | "buy\tA\tB\u{200b}" | "a name must be in Unicode form NFC, with no invisible character or no-break space"
+  stray_cr  | "buy\tA\tC\r\r"     | "a name must not be empty, have control characters, or begin or end with a space"
 }
 
 test "apply names the first bad line by its place in the input" (
@@ -697,6 +698,50 @@ test "a name that could pass for another can't hide a circle" with scenarios {
     expect run_command("apply s", input: "buy\tBolt\tDelta\nbuy\tDelta\tBo\u{2060}lt\t5\n")
       == failure(1, "line 2: {look_alike}")
     expect output_of("stakes s") == "Bolt\tCaf\u{e9}\t10\nCaf\u{e9}\tBolt\nMi\u{200c}nu\tBolt\n"
+  })
+}
+
+const look_alikes: List<Text> = ["Cafe\u{301}", "P\u{a0}Q", "V\u{200b}"]
+
+test "a purchase is refused with a look-alike on either side" with scenarios {
+  with_store("AB", () => {
+    files = store_files()
+    for name in look_alikes + ["Ac\u{ad}me", "\u{2060}", "\u{feff}A", "A\u{a0}"] {
+      for (owner, company) in [(name, "A"), ("A", name)] {
+        outcome = run_command("buy s '{owner}' '{company}'")
+        expect outcome.exit_code == 2 and outcome.stderr.contains("NFC")
+
+        // At the end of a name, a no-break space is a space like any other.
+        problem = if name == "A\u{a0}" { bad_name } else { look_alike }
+        expect run_command("apply s", input: "buy\t{owner}\t{company}\t0\n")
+          == failure(1, "line 1: {problem}")
+      }
+    }
+
+    expect store_files() == files
+  })
+}
+
+// A version that let them be bought made this store. U holds 10% of each look-alike, which holds an
+// unsized stake in U.
+const look_alike_pages: [u8] = embed "golden/look_alikes/pages"
+const look_alike_journal: [u8] = embed "golden/look_alikes/journal"
+
+test "a stake that's recorded under a look-alike can be found and sold, but not added to"
+    with scenarios {
+  name = each(look_alikes)
+  scenarios.run(main, autostart: false, () => {
+    write_file("s/pages", look_alike_pages)
+    write_file("s/journal", look_alike_journal)
+    expect output_of("check s") == "ok\n" and output_of("owners s '{name}'") == "U\t10\n"
+    expect output_of("together s U '{name}'") == "yes\n"
+    expect run_command("buy s U '{name}' 1").exit_code == 2
+    expect output_of(
+      "apply s --skip-bad",
+      "buy\tU\t{name}\t1\nsell\t{name}\tU\nsell\tU\t{name}\t4\n",
+    ) == "line 1: {look_alike}\n0 bought, 2 sold, 0 fusions, 1 division, 1 skipped\n"
+    expect output_of("sell s U '{name}' 6") == "no regrouping\n"
+    expect output_of("group s '{name}'") == "{name}\n" and output_of("owners s '{name}'") == ""
   })
 }
 
