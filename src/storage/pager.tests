@@ -154,3 +154,16 @@ test "a backup that's moved into a store's place gets none of the changes that h
 
   expect (first_word("old"), first_word("store")) == (2, 0)
 }
+
+test "a report waits for a change that's waiting behind another report" {
+  create("store")
+  _ = tasks.map_index(4, task => {
+    _ = tasks.sleep(200ms * task)
+    match task {
+      0 => change("store", 1, (edit _pager) => { _ = tasks.sleep(1s) })
+      1 => _ = first_word("store")
+      2 => change("store", 1, (edit pager) => pager.set_word(0, 0, 1))
+      else => expect first_word("store") == 1
+    }
+  })
+}
