@@ -167,3 +167,32 @@ test "a report waits for a change that's waiting behind another report" {
     }
   })
 }
+
+type Errand = report | change | refused_change
+data Arrival { errand: Errand, delay: Tenths, length: Tenths }
+
+// Each change sets a word of its own. No two commands start together.
+test "a report sees every change that came before it, whatever else is waiting" (
+  arrivals: [Arrival; 8],
+) {
+  create("store")
+  _ = tasks.map_index(arrivals.size, task => {
+    _ = tasks.sleep(20ms * arrivals[..task + 1].sum(arrival => Int(arrival.delay) + 1))
+    Arrival { errand, length, .. } = arrivals[task]
+    if errand is :report {
+      view("store", 1, (edit pager) => {
+        for at, earlier in arrivals[..task] {
+          expect (pager.word(0, at) == 1) == (earlier.errand is :change)
+        }
+
+        _ = tasks.sleep(100ms * length)
+      })
+    } else {
+      change("store", 1, (edit pager) => {
+        pager.set_word(0, task, 1)
+        _ = tasks.sleep(100ms * length)
+        if errand is :refused_change { fail GaveUp {} }
+      }) catch GaveUp(_) {}
+    }
+  })
+}
