@@ -31,6 +31,7 @@ None.
     folders were renamed or links repointed meanwhile.
 15. No purchase records a name that isn't in Unicode form NFC, or that has U+00A0, U+00AD, U+200B,
     U+2060 or U+FEFF. A stake that's already recorded under one can still be found and sold.
+16. A report sees every change that was waiting when it started, unless that change failed.
 
 ## Other rules
 
@@ -76,9 +77,9 @@ None.
   a bad line, and stops the whole list.
 - A commit lists pages: each one that changed, and the spare page that now holds it. Small changes
   take the same path as large regroupings.
-- A change waits for the commands that are using its store, for as long as they take, and reports
-  that start meanwhile wait for it. Otherwise reports run side by side, and they never write.
-  Changes that are waiting together go in no fixed order.
+- Commands take turns in the order that they began to wait, for as long as that takes, so one that's
+  suspended holds up those behind it. But reports run side by side, and they never write. An `apply`
+  that's still reading its list isn't waiting yet, since the list may come from a report.
 - A command uses the store that's at its path when it begins to wait, and follows that folder if it's
   moved. `apply` reads its whole list before that. If the folder is removed, a change exits with 2,
   or with 4 during the commit itself. The store's three files can't be symbolic links.

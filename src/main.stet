@@ -47,12 +47,13 @@ claim never uses files except [
   io.Folder.save,
   io.Folder.open,
   io.Folder.open_to_write,
-  io.File.lock,
   io.File.size,
   io.File.read_exact,
   io.File.write_at,
   io.File.resize,
   io.File.sync,
+  system.Disk.lock,
+  system.Disk.is_locked,
 ]
 
 spec fn has_opened_no_folder() -> Bool {

@@ -56,4 +56,20 @@ def restored_backup():
     assert run("stakes", "s") == ""
 
 
+def queue():
+    """Starts a report behind other waiting commands, one of which is then killed."""
+    run("init", "queue")
+    run("buy", "queue", "X", "Y")
+    with busy("queue"):
+        ahead = [start_waiting("stats", "queue"), start_waiting("buy", "queue", "P", "Q")]
+        killed = start_waiting("sell", "queue", "X", "Y")
+        ahead.append(start_waiting("buy", "queue", "Y", "X"))
+        report = start_waiting("stakes", "queue")
+        killed.kill()
+        killed.wait()
+    assert outcome(report) == (0, "P\tQ\nX\tY\nY\tX\n")
+    assert [outcome(process)[0] for process in ahead] == [0, 0, 0]
+
+
 restored_backup()
+queue()

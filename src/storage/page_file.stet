@@ -23,20 +23,14 @@ pub fn has_pages(folder: Folder) -> Bool { folder.stat(file_name) is some(stat) 
 
 pub fn create(folder: Folder) { _ = folder.open_to_write(file_name) }
 
-// The file is made before the journal, so no crash leaves a store without it.
-fn open(folder: Folder, may_write: Bool) -> io.File {
+// The file is made before the journal, so no crash leaves a store without it. It's the only one of
+// a store's that's never replaced.
+pub fn open(folder: Folder, may_write: Bool) -> io.File {
   {
     if may_write { folder.open_to_write(file_name, create: false) } else { folder.open(file_name) }
   } catch io.Error { reason: :missing, .. } {
     fail Damage { problem: "the page file is missing" }
   }
-}
-
-// Locks the file until the result is dropped. It's the only one of a store's that's never replaced.
-pub fn lock(folder: Folder, is_shared: Bool) -> io.File {
-  file = open(folder, may_write: not is_shared)
-  file.lock(shared: is_shared)
-  file
 }
 
 pub fn open_to_read(folder: Folder, saved: PageMap) -> PageFile {

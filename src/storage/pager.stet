@@ -8,6 +8,7 @@ import ./damage { Damage }
 import ./journal { Journal }
 import ./journal_format { Area, PageId, PageMap, area_count }
 import ./page_file { Full, PageFile, page_size }
+import ./turns
 
 pub const words_per_page = page_size / 4
 
@@ -99,12 +100,11 @@ fn lock_store(folder: Folder, is_shared: Bool) -> io.Lock {
     fail FolderProblem.no_store
   }
 
-  // A change holds this while it waits, so that later readers can't keep getting in ahead of it.
-  _turn = page_file.lock(folder, is_shared)
-  folder.lock(shared: is_shared)
+  turns.lock(folder, is_shared)
 }
 
-// Runs `look` on the last commit. Readers run side by side, and wait for a change to end.
+// Runs `look` on the last commit. Readers run side by side, and wait for the earlier changes to
+// end.
 pub fn view<T: Owned, E>(
   path: Path,
   cache_size: CacheSize,

@@ -172,7 +172,7 @@ type Errand = report | change | refused_change
 data Arrival { errand: Errand, delay: Tenths, length: Tenths }
 
 // Each change sets a word of its own. No two commands start together.
-test "a report sees every change that came before it, whatever else is waiting" (
+test "a report sees just the changes that came before it, whatever else is waiting" (
   arrivals: [Arrival; 8],
 ) {
   create("store")
@@ -181,8 +181,8 @@ test "a report sees every change that came before it, whatever else is waiting" 
     Arrival { errand, length, .. } = arrivals[task]
     if errand is :report {
       view("store", 1, (edit pager) => {
-        for at, earlier in arrivals[..task] {
-          expect (pager.word(0, at) == 1) == (earlier.errand is :change)
+        for at, other in arrivals {
+          expect (pager.word(0, at) == 1) == (at < task and other.errand is :change)
         }
 
         _ = tasks.sleep(100ms * length)
@@ -193,6 +193,22 @@ test "a report sees every change that came before it, whatever else is waiting" 
         _ = tasks.sleep(100ms * length)
         if errand is :refused_change { fail GaveUp {} }
       }) catch GaveUp(_) {}
+    }
+  })
+}
+
+test "changes that keep overlapping don't keep a report out" {
+  create("store")
+  started = Clock.monotonic()
+  _ = tasks.map_index(3, task => {
+    _ = tasks.sleep(70ms * task)
+    if task < 2 {
+      for _ in 0..20 {
+        change("store", 1, (edit _pager) => { _ = tasks.sleep(200ms) })
+      }
+    } else {
+      _ = first_word("store")
+      expect Clock.monotonic() - started < 1s
     }
   })
 }
