@@ -9,19 +9,21 @@ import time
 PROGRAM = os.environ["PROGRAM"]
 
 
-def run(*arguments, lines=()):
+def run(*arguments, lines=(), timeout=None):
     done = subprocess.run(
-        [PROGRAM, *arguments], input="".join(lines), stdout=subprocess.PIPE, text=True, check=True
+        [PROGRAM, *arguments],
+        input="".join(lines),
+        stdout=subprocess.PIPE,
+        text=True,
+        check=True,
+        timeout=timeout,
     )
     return done.stdout
 
 
 def run_within(seconds, *arguments, lines=()):
     """The limits leave room for a slow machine, and none for quadratic time."""
-    started = time.monotonic()
-    output = run(*arguments, lines=lines)
-    assert time.monotonic() - started < seconds, arguments
-    return output
+    return run(*arguments, lines=lines, timeout=seconds)
 
 
 def trades(verb, stakes):
@@ -116,6 +118,18 @@ def many_owners():
     assert run("check", "owners") == "ok\n"
 
 
+def circles_of_two():
+    """A bank buys and sells stakes in its own owners, and then all is reversed."""
+    for store, way in [("owned", 1), ("owning", -1)]:
+        run("init", store)
+        run("apply", store, lines=trades("buy", ((at, "Bank")[::way] for at in range(500_000))))
+        pairs = [("Bank", at)[::way] for at in range(500)]
+        lines = [line for pair in pairs for line in trades("buy", [pair]) + trades("sell", [pair])]
+        summary = run_within(3, "apply", store, lines=lines)
+        assert summary == "500 bought, 500 sold, 500 fusions, 500 divisions\n"
+        assert run("check", store) == "ok\n"
+
+
 def bad_lines():
     """Lists 500,000 purchases of which one in six goes over 100%, and then as many that all do."""
     count, over = 500_000, "would total 100.02%"
@@ -188,6 +202,7 @@ def killed_regrouping():
 random_register()
 long_list()
 many_owners()
+circles_of_two()
 bad_lines()
 thresholds()
 killed_regrouping()
