@@ -145,3 +145,49 @@ fn page_reads_of_sale(chain_length: Int) -> Int {
 test "a sale's search doesn't leave its group" {
   expect page_reads_of_sale(300) < 2 * page_reads_of_sale(1)
 }
+
+// Makes the trades, and returns how often they turned from one page to another.
+fn page_turns(store: Path, trades: fn(edit Pager)) -> Int {
+  pager.change(store, 1, (edit pages) => {
+    reads = Disk.read_at.calls.size
+    trades(edit pages)
+    Disk.read_at.calls.size - reads
+  })
+}
+
+// The stakes are listed as (owner, company).
+fn store_with(store: Path, held: [(Text, Text)]) {
+  pager.create(store)
+  pager.change(store, 1000, (edit pages) => {
+    var books = Books()
+    for (owner, company) in held { _ = buy(edit books, edit pages, owner, company) }
+  })
+}
+
+// Trades among a few companies, of which c0 has this many owners and holdings besides.
+fn page_turns_beside_hub(trades: [(Int, Int)], owners: Size, holdings: Size) -> Int {
+  store: Path = "hub-{owners}-{holdings}"
+  store_with(
+    store,
+    List.filled_by(owners, at => ("owner{at}", "c0"))
+      + List.filled_by(holdings, at => ("c0", "held{at}")),
+  )
+
+  page_turns(store, (edit pages) => {
+    var books = Books()
+    for (from, to) in trades {
+      _ = buy(edit books, edit pages, "c{from}", "c{to}") catch Refusal(_) {
+        sell(edit books, edit pages, "c{from}", "c{to}")
+      }
+    }
+  })
+}
+
+test "a small circle costs no more when one member has many more stakes outside it" (seed: u64) {
+  set_time_limit(120s)
+  var rng = random.new(seed)
+  trades = List.filled_by(20, _ => (rng.below(4), rng.below(4)))
+  (owners, holdings) = each((1, 0), (0, 1), (1, 1))
+  few = page_turns_beside_hub(trades, 40 * owners, 40 * holdings)
+  expect page_turns_beside_hub(trades, 240 * owners, 240 * holdings) < 2 * few
+}
