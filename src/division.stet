@@ -10,6 +10,7 @@ import ./moves { move_company }
 import ./pieces { Holdings, Pieces }
 import ./routes { Stake, holds, is_joined, joins_through, reach_is_transitive, reaches }
 import ./storage/pager { Pager }
+import ./weights
 
 // A breadth-first search that follows one stake at a time.
 type Search {
@@ -130,6 +131,16 @@ pub fn number_members(members: [CompanyId]) -> Map<CompanyId, u32> {
   numbers
 }
 
+// Returns the members of each piece.
+pub fn gather(members: [CompanyId], pieces: Pieces) -> List<List<CompanyId>> {
+  claim are_gathered(result, members, pieces.ranks)
+
+  var found = List<List<CompanyId>>.filled(pieces.sizes.size, [])
+  for number, member in members { found[pieces.ranks[number]].push(member) }
+
+  found
+}
+
 // Restores the groups after `owner` has sold its stake in another member of its group. Returns the
 // number of groups that it was divided into, or none if it's still a circle.
 pub fn reexamine(
@@ -183,7 +194,7 @@ fn split(
     books.ledger.is_right() and books.ledger.has_only_divided(was, group)
   }
 
-  successors = add_successors(edit books, edit pager, group, pieces.sizes)
+  successors = add_successors(edit books, edit pager, group, gather(members, pieces))
   spec start = books
   for number, member in members {
     invariant books.has_only_moved(start)
@@ -202,12 +213,12 @@ fn split(
   }
 }
 
-// Returns a group for each piece. The largest keeps the old one, so that its members needn't move.
+// Returns a group for each piece. The heaviest keeps the old one, so that its members needn't move.
 fn add_successors(
   edit books: Books,
   edit pager: Pager,
   group: GroupId,
-  sizes: [Size],
+  pieces: [List<CompanyId>],
 ) -> List<GroupId> {
   spec was = old books.ledger
   proved require if books.agrees { was.groups.has(group) }
@@ -218,15 +229,15 @@ fn add_successors(
 
   claim if succeeds and books.agrees { are_successors(was, books.ledger, group, result) }
 
-  largest = sizes.find_max_by(size => size) else panic("a group has members")
+  heaviest = weights.heaviest_piece(edit pager, pieces) else panic("a group has members")
   var successors = List<GroupId>()
-  for rank in 0..sizes.size {
-    invariant if books.agrees and rank <= largest { not successors.has(group) }
+  for rank in 0..pieces.size {
+    invariant if books.agrees and rank <= heaviest { not successors.has(group) }
     invariant if books.agrees {
       old books.agrees and are_successors(was, books.ledger, group, successors)
     }
 
-    successors.push(if rank == largest { group } else { books.add_group(edit pager) })
+    successors.push(if rank == heaviest { group } else { books.add_group(edit pager) })
   }
 
   successors

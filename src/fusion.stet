@@ -5,13 +5,13 @@
 part proofs/fusion
 
 import ./books { Books }
-import ./groups
 import ./layout { CompanyId, GroupId }
 import ./ledger { Ledger, are_distinct, is_before, is_reordered }
 import ./loop_search { Findings, are_links, goes_against }
 import ./moves { move_company }
 import ./routes { Stake, holds, is_joined, leads_to, reaches }
 import ./storage/pager { Pager }
+import ./weights
 
 // The groups that have to move, in their new order, which is these three lists one after another.
 // They go where the pivot is now, and it's one of them.
@@ -127,20 +127,22 @@ pub fn absorb_stake(
   findings = loop_search.search(edit books, edit pager, source, target)
   plan = make_plan(findings, source, target, books.ledger)
 
-  // The largest group on the loop takes in the others, so that its members needn't move.
-  sizes = plan.on_loop.map(group => groups.size_of(edit pager, group))
-  largest = sizes.find_max_by(size => size).map(at => plan.on_loop[at])
-  proof if books.agrees { plan_can_be_carried_out(was, plan, largest) }
+  // The heaviest group on the loop takes in the others, so that its members needn't move.
+  heaviest = weights.heaviest_group(edit pager, plan.on_loop)
+  proof if books.agrees { plan_can_be_carried_out(was, plan, heaviest) }
   books.reorder(
     edit pager,
     plan.pivot,
     plan.above + plan.on_loop + plan.below,
-    plan.placed(largest),
+    plan.placed(heaviest),
   )
   spec reordered = books.ledger
-  if largest is some(survivor) { fuse(edit books, edit pager, plan.on_loop, survivor) }
-  proof if books.agrees { fusion_is_right(was, reordered, books.ledger, plan, largest) }
-  if largest is none { none } else { plan.on_loop.size }
+  if heaviest is some(survivor) { fuse(edit books, edit pager, plan.on_loop, survivor) }
+  proof if books.agrees {
+    fusion_is_right(was, reordered, books.ledger, plan, heaviest)
+  }
+
+  if heaviest is none { none } else { plan.on_loop.size }
 }
 
 fn Plan.placed(self, survivor: GroupId?) -> List<GroupId> {

@@ -5,11 +5,13 @@
 part proofs/thresholds
 
 import ./books { Books }
-import ./division { are_circles, has_all_real, has_only_real, number_members }
+import ./division {
+  are_circles, are_gathered, gather, has_all_real, has_rank, has_only_real, number_members,
+}
 import ./layout { CompanyId, GroupId, stakes }
 import ./ledger { Holding, Ledger, are_distinct, is_before, no_route_leads_back }
 import ./percent { Percent }
-import ./pieces { Holdings, Pieces }
+import ./pieces { Holdings }
 import ./routes { Stake, holds, reaches }
 import ./storage/pager { Pager }
 
@@ -106,15 +108,6 @@ fn read_holdings(
   }
 
   holdings
-}
-
-fn gather(members: [CompanyId], pieces: Pieces) -> List<List<CompanyId>> {
-  claim are_gathered(result, members, pieces.ranks)
-
-  var found = List<List<CompanyId>>.filled(pieces.sizes.size, [])
-  for number, member in members { found[pieces.ranks[number]].push(member) }
-
-  found
 }
 
 // Returns the members of each group that this ordinary one falls into.

@@ -89,6 +89,20 @@ pub proof fn pieces_are_circles(
   }
 }
 
+pub spec fn has_rank(members: [CompanyId], ranks: [Size], company: Int, rank: Int) -> Bool {
+  any at, member in members { member == company and ranks.get(at) == rank }
+}
+
+// Each list has just the members of one rank, and each member is in its rank's list.
+pub spec fn are_gathered(found: [List<CompanyId>], members: [CompanyId], ranks: [Size]) -> Bool {
+  (every rank, listed in found {
+    every company in listed { has_rank(members, ranks, company, rank) }
+  })
+    and every at, member in members {
+      at < ranks.size and ranks[at] < found.size and found[ranks[at]].has(member)
+    }
+}
+
 // The first `count` members are in the groups for their ranks, and nobody else has moved.
 spec fn are_rehomed(
   was: Ledger,

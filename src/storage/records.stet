@@ -108,15 +108,22 @@ fn Chain.join(self, edit pager: Pager, head: Id, left: Id?, right: Id?) {
   if right is some(item) { @previous.set_link(edit pager, item, left) }
 }
 
-pub fn Chain.items(self, edit pager: Pager, head: Id) -> List<Id> {
+pub fn Chain.items(self, edit pager: Pager, head: Id, at_most: Size? = none) -> List<Id> {
   var items = List<Id>()
-  while @after(edit pager, head, items.last()) is some(item) { items.push(item) }
+  while at_most != items.size and @after(edit pager, head, items.last()) is some(item) {
+    items.push(item)
+  }
+
   items
 }
 
-// Reads no further than it has to.
-pub fn Chain.is_longer_than(self, edit pager: Pager, head: Id, size: Size) -> Bool {
+// Returns the number of items, or `limit` if that's less. It reads no further than it has to.
+pub fn Chain.size_up_to(self, edit pager: Pager, head: Id, limit: Size) -> Size {
   var item: Id? = none
-  for _ in 0..=size { item = @after(edit pager, head, item) else return false }
-  true
+  for size in 0..limit { item = @after(edit pager, head, item) else return size }
+  limit
+}
+
+pub fn Chain.is_longer_than(self, edit pager: Pager, head: Id, size: Size) -> Bool {
+  @size_up_to(edit pager, head, size + 1) > size
 }
