@@ -127,21 +127,27 @@ pub fn Books.remove_stake(edit self, edit pager: Pager, owner: CompanyId, compan
   )
 }
 
+// If it returns `at_most` companies, there may be more.
 pub fn Books.neighbors(
   edit self,
   edit pager: Pager,
   company: CompanyId,
   is_forward: Bool,
+  at_most: Size? = none,
 ) -> List<CompanyId> {
   claim @has_only_read(old self)
-  claim if succeeds and @agrees {
+  claim if succeeds and @agrees and at_most != result.size {
     is_permutation(result.map(id => Int(id)), neighbors_in(@ledger.stakes, company, is_forward))
   }
 
-  found = stakes.direction(is_forward).neighbors(edit pager, company)
+  found = stakes.direction(is_forward).neighbors(edit pager, company, at_most)
   @rely_on(
     proof_only(
-      is_permutation(found.map(id => Int(id)), neighbors_in(@ledger.stakes, company, is_forward))
+      at_most == found.size
+        or is_permutation(
+          found.map(id => Int(id)),
+          neighbors_in(@ledger.stakes, company, is_forward),
+        )
     )
   )
   found

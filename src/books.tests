@@ -103,6 +103,7 @@ fn Plain.expect_companies(self, edit books: Books, edit pager: Pager) {
       expected = far_ends(@stakes.keys(), company, is_forward)
       expect followed.sorted() == expected
       expect books.neighbors(edit pager, company, is_forward).sorted() == expected
+      expect books.neighbors(edit pager, company, is_forward, at_most: 2) == followed.first_items(2)
     }
   }
 }

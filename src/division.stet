@@ -82,6 +82,40 @@ fn has_path(
   }
 }
 
+// Looking a stake up takes about as long as listing this many.
+const lookup_cost = 8
+
+// Lists companies that this owner holds stakes in, including all such members. A fund in a small
+// group may hold very many stakes outside it, and then it's quicker to look each member up.
+fn held_by(
+  edit books: Books,
+  edit pager: Pager,
+  owner: CompanyId,
+  members: [CompanyId],
+) -> List<CompanyId> {
+  spec stakes = old books.ledger.stakes
+  claim books.has_only_read(old books)
+  claim if succeeds and books.agrees {
+    (every company in result { holds(stakes, owner, company) }) and every member in members {
+      if holds(stakes, owner, member) { result.has(member) }
+    }
+  }
+
+  too_many = lookup_cost * members.size
+  listed = books.neighbors(edit pager, owner, is_forward: true, at_most: too_many)
+  if listed.size < too_many {
+    proof if books.agrees { ledger.neighbors_are_held(stakes, owner, listed) }
+    return listed
+  }
+
+  var held = List<CompanyId>()
+  for member in members {
+    if books.holding(edit pager, owner, member) is not :nothing { held.push(member) }
+  }
+
+  held
+}
+
 // Reads the stakes among a group's members, who are numbered by their places in this list.
 fn read_holdings(edit books: Books, edit pager: Pager, members: [CompanyId]) -> Holdings {
   spec stakes = old books.ledger.stakes
@@ -101,8 +135,7 @@ fn read_holdings(edit books: Books, edit pager: Pager, members: [CompanyId]) -> 
         and has_all_real(holdings.stakes, stakes, members, count)
     }
 
-    held = books.neighbors(edit pager, member, is_forward: true)
-    proof if books.agrees { ledger.neighbors_are_held(stakes, member, held) }
+    held = held_by(edit books, edit pager, member, members)
     for at, company in held {
       invariant if books.agrees and are_distinct(members) {
         has_only_real(holdings.stakes, stakes, members)

@@ -10,8 +10,8 @@ pub data Direction { chain: Chain, far_end: Field }
 
 pub data Edges { table: Table, by_ends: Index, forward: Direction, backward: Direction }
 
-pub fn Direction.neighbors(self, edit pager: Pager, node: Id) -> List<Id> {
-  var found = @chain.items(edit pager, node)
+pub fn Direction.neighbors(self, edit pager: Pager, node: Id, at_most: Size? = none) -> List<Id> {
+  var found = @chain.items(edit pager, node, at_most)
   for edit item in found { item = @far_end.get(edit pager, item) }
   found
 }

@@ -246,7 +246,7 @@ pub fn sell(
     if now.agrees { was.group(lead.company) == was.group(stake.owner) }
   }
 
-  claim before Books.neighbors(now, _, member, _) {
+  claim before Books.neighbors(now, _, member, _, _) {
     if now.agrees { was.group(member) == was.group(stake.owner) }
   }
 

@@ -146,6 +146,18 @@ test "a sale's search doesn't leave its group" {
   expect page_reads_of_sale(300) < 2 * page_reads_of_sale(1)
 }
 
+test "a sale divides a circle rightly when a member holds far more stakes than it has members" {
+  in_new_register((edit pages) => {
+    var model = Model {}
+    for at in 0..40 { expect_purchase(edit pages, edit model, "c0", "held{at}") }
+    for (from, to) in [(0, 0), (0, 1), (1, 0), (1, 2), (2, 0), (0, 3), (3, 2)] {
+      trade(edit pages, edit model, from, to)
+    }
+
+    for (from, to) in [(1, 2), (2, 0), (0, 1)] { trade(edit pages, edit model, from, to) }
+  })
+}
+
 // Makes the trades, and returns how often they turned from one page to another.
 fn page_turns(store: Path, trades: fn(edit Pager)) -> Int {
   pager.change(store, 1, (edit pages) => {
