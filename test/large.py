@@ -130,6 +130,23 @@ def circles_of_two():
         assert run("check", store) == "ok\n"
 
 
+def banks_and_funds():
+    """Banks with many owners buy into funds with many holdings, in several orders."""
+    holders = [(f"Holder {bank}-{at}", f"Bank {bank}") for bank in range(400) for at in range(400)]
+    firms = [(f"Fund {fund}", f"Firm {at}") for fund in range(400) for at in range(450)]
+    funds = [(f"Bank {bank}", f"Fund {fund}") for bank in range(400) for fund in range(400)]
+    by_date = [stake for at in range(400) for stake in holders[at::400] + firms[450 * at :][:450]]
+    orders = [holders + firms + funds, holders + funds + firms, by_date + funds]
+    for number, stakes in enumerate(orders):
+        for way in [1, -1]:
+            store = f"banks{number}{way}"
+            run("init", store)
+            lines = trades("buy", (stake[::way] for stake in stakes))
+            summary = run_within(12, "apply", store, lines=lines)
+            assert summary == "500,000 bought, 0 sold, 0 fusions, 0 divisions\n"
+            assert run("check", store) == "ok\n"
+
+
 def bad_lines():
     """Lists 500,000 purchases of which one in six goes over 100%, and then as many that all do."""
     count, over = 500_000, "would total 100.02%"
@@ -203,6 +220,7 @@ random_register()
 long_list()
 many_owners()
 circles_of_two()
+banks_and_funds()
 bad_lines()
 thresholds()
 killed_regrouping()
