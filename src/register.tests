@@ -203,3 +203,52 @@ test "a small circle costs no more when one member has many more stakes outside 
   few = page_turns_beside_hub(trades, 40 * owners, 40 * holdings)
   expect page_turns_beside_hub(trades, 240 * owners, 240 * holdings) < 2 * few
 }
+
+fn goes_against_order(edit pages: Pager, owner: Name, company: Name) -> Bool {
+  positions = [owner, company].filter_map(name => {
+    group = groups.group_of(edit pages, try names.find_company(edit pages, name))
+    order.position(edit pages, group)
+  })
+
+  positions is [first, second] and first > second
+}
+
+// Each of 24 banks buys into each of 24 funds. Their owners and holdings are drawn, and so are the
+// order of the lines and the direction of the stakes.
+test "companies with many links aren't searched through at each purchase" (seed: u64) {
+  set_time_limit(120s)
+  var rng = random.new(seed), earlier = List<(Text, Text)>(), later = List<(Text, Text)>()
+  (owner_count, holding_count) = (8 + rng.below(16), 8 + rng.below(16))
+  (is_by_bank, shares_firms, is_reversed) =
+    (rng.below(2) == 0, rng.below(2) == 0, rng.below(2) == 0)
+  for at in 0..24 {
+    for other in 0..owner_count { earlier.push(("holder{at}-{other}", "bank{at}")) }
+    for other in 0..holding_count {
+      earlier.push(("fund{at}", if shares_firms { "firm{other}" } else { "firm{at}-{other}" }))
+    }
+
+    for other in 0..24 {
+      later.push(if is_by_bank { ("bank{at}", "fund{other}") } else { ("bank{other}", "fund{at}") })
+    }
+  }
+
+  match rng.below(4) {
+    0 => earlier.sort()
+    1 => earlier.reverse()
+    2 => rng.shuffle(edit earlier)
+    else => {}
+  }
+
+  pager.create("store")
+  pager.change("store", 1000, (edit pages) => {
+    var books = Books(), search_count = 0
+    for at, (a, b) in earlier + later {
+      (owner, company) = if is_reversed { (b, a) } else { (a, b) }
+      if at >= earlier.size and goes_against_order(edit pages, owner, company) { search_count += 1 }
+      expect buy(edit books, edit pages, owner, company) == :unchanged
+    }
+
+    expect search_count < later.size / 4
+    expect audit.check(edit pages) succeeds
+  })
+}
