@@ -3,7 +3,6 @@
 // it as a shared lock on one byte of the page file. That writes nothing, and ends with the command.
 import io { File, Folder }
 import system { Disk }
-import tasks
 import ./page_file
 
 // The numbers start again whenever nobody is waiting.
@@ -35,7 +34,7 @@ pub fn lock(folder: Folder, is_shared: Bool) -> io.Lock {
 fn Queue.wait_for_those_before(self, file: File, number: Int, pause: Duration) {
   while Queue.changes.has_any(file, 0, number)
       or (self is :changes and Queue.reports.has_any(file, 0, number)) {
-    if tasks.sleep(pause) is not :woke { fail file.error(:canceled) }
+    if Timer.sleep(pause) is not :woke { fail file.error(:canceled) }
   }
 }
 
