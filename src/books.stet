@@ -327,6 +327,17 @@ pub fn Books.position(edit self, edit pager: Pager, group: GroupId) -> Int {
   position
 }
 
+// Returns the last group in the order, or else the first.
+pub fn Books.end_of_order(edit self, edit pager: Pager, is_last: Bool) -> GroupId {
+  claim @has_only_read(old self)
+  claim if succeeds and @agrees { @ledger.positions.has(result) }
+
+  found = if is_last { order.last(edit pager) } else { order.first(edit pager) }
+  group = found else panic("the order isn't empty")
+  @rely_on(proof_only(@ledger.positions.has(group)))
+  group
+}
+
 // Takes some groups out of the order, and puts `placed` where one of them, the pivot, was.
 pub fn Books.reorder(
   edit self,

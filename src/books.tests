@@ -128,6 +128,8 @@ fn Plain.expect_sizes(self, edit books: Books, edit pager: Pager) {
 fn Plain.expect_groups(self, edit books: Books, edit pager: Pager) {
   positions = @order.map(group => books.position(edit pager, group))
   for at in 1..positions.size { expect positions[at - 1] < positions[at] }
+  expect books.end_of_order(edit pager, is_last: false) == @order.first()
+  expect books.end_of_order(edit pager, is_last: true) == @order.last()
 
   for group in @order {
     members = @homes.keys().filter(company => @homes[company] == group)

@@ -56,9 +56,12 @@ fn reached(links: [Stake], start: GroupId, is_forward: Bool) -> Set<Size> {
   claim result.has(start) and is_closed(result, links, is_forward)
   claim every group in result { is_joined(links, start, group, is_forward) }
 
+  // Often just one end of the stake moves, and then the other has no links to go through.
+  proof routes.reaches_itself(links, start)
+  if not links.any(link => link.ends(is_forward).0 == start) { return Set.of([Size(start)]) }
+
   targets = targets_of(links, is_forward)
   var met = Set<Size>(), waiting: List<Size> = [start]
-  proof routes.reaches_itself(links, start)
   while waiting.pop() is some(near) {
     invariant every group in met { is_joined(links, start, group, is_forward) }
     invariant every group in waiting { is_joined(links, start, group, is_forward) }

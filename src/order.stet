@@ -25,6 +25,7 @@ fn set_position(edit pager: Pager, group: GroupId, value: Int) {
 
 pub fn all_groups(edit pager: Pager) -> List<GroupId> { group_order.items(edit pager, head) }
 
+pub fn first(edit pager: Pager) -> GroupId? { group_order.after(edit pager, head, none) }
 pub fn last(edit pager: Pager) -> GroupId? { last_group.link(edit pager, head) }
 
 fn previous(edit pager: Pager, group: GroupId) -> GroupId? {
@@ -53,26 +54,28 @@ pub fn replace(edit pager: Pager, pivot: GroupId, leaving: [GroupId], placed: [G
 // Puts groups that aren't in the list after `anchor`, or first if that's none.
 fn insert_all(edit pager: Pager, anchor: GroupId?, groups: [GroupId]) {
   var left = anchor
-  for group in groups {
-    insert(edit pager, left, group)
+  for at, group in groups {
+    insert(edit pager, left, group, run_size: groups.size - at)
     left = group
   }
 }
 
-pub fn insert(edit pager: Pager, left: GroupId?, group: GroupId) {
+// It leaves room for the rest of a run of groups, which this one begins, if they all fit.
+pub fn insert(edit pager: Pager, left: GroupId?, group: GroupId, run_size: Size = 1) {
   right = group_order.after(edit pager, head, left)
   group_order.insert_after(edit pager, head, left, group)
   if right is none { last_group.set_link(edit pager, head, group) }
 
   low = if left is some(neighbor) { position(edit pager, neighbor) } else { 0 }
   high = if right is some(neighbor) { position(edit pager, neighbor) } else { position_limit }
-  half_gap = (high - low) / 2
-  if half_gap == 0 { return spread_around(edit pager, group, low) }
+  count = if run_size < high - low { run_size } else { 1 }
+  gap = (high - low) / (count + 1)
+  if gap == 0 { return spread_around(edit pager, group, low) }
 
   chosen = match (left, right) {
-    (none, some(_)) => high - min(half_gap, end_gap)
-    (some(_), none) => low + min(half_gap, end_gap)
-    else => low + half_gap
+    (none, some(_)) => high - min(gap, end_gap) * count
+    (some(_), none) => low + min(gap, end_gap)
+    else => low + gap
   }
 
   set_position(edit pager, group, chosen)

@@ -46,6 +46,25 @@ test "a long run fits between two neighbors" {
   })
 }
 
+test "a long run fits anywhere, however little room is there" {
+  (anchor, room) = (each(none, some(u32(1)), some(u32(2))), each(1, 2, 50, 100, 101, 1 << 40))
+  in_new_store((edit pager) => {
+    insert_all(edit pager, none, [1, 2])
+    (low, high) = match anchor {
+      none => (room, 2 * room)
+      some(1) => (1 << 50, (1 << 50) + room)
+      else => (0, position_limit - room)
+    }
+
+    set_position(edit pager, 1, low)
+    set_position(edit pager, 2, high)
+    run = List.filled_by(100, at => u32(at + 3))
+    insert_all(edit pager, anchor, run)
+    ends: List<GroupId> = [1, 2]
+    expect_order(edit pager, ends[..(anchor else 0)] + run + ends[(anchor else 0)..])
+  })
+}
+
 test "there's still room at either end when the numbers there have run out" {
   in_new_store((edit pager) => {
     insert_all(edit pager, none, [1, 2])

@@ -69,12 +69,28 @@ spec fn Search.has_finished_short_of(self, ledger: Ledger, limit: Int) -> Bool {
   }
 }
 
-proof fn finishes_short_of_leads(side: Search, ledger: Ledger, limit: Int) {
-  require side.is_valid(ledger)
-  require if side.leads.items().first() is some(lead) {
-    not is_short_of(side.is_forward, lead.position, limit)
-  }
+spec fn Search.has_come_to(self, limit: Int) -> Bool {
+  every lead in @leads.items() { not is_short_of(@is_forward, lead.position, limit) }
+}
 
+spec fn Search.has_gone_on_from(self, was: Search) -> Bool {
+  every limit: Int {
+    if was.has_come_to(limit) { @has_come_to(limit) }
+  }
+}
+
+spec fn have_passed(down: Search, up: Search) -> Bool {
+  (every lead in down.leads.items() { up.has_come_to(lead.position) })
+    and every lead in up.leads.items() { down.has_come_to(lead.position) }
+}
+
+proof fn first_lead_is_nearest(side: Search, ledger: Ledger) {
+  require side.is_valid(ledger)
+  claim if side.leads.items().first() is some(lead) { side.has_come_to(lead.position) }
+}
+
+proof fn finishes_short_of_leads(side: Search, ledger: Ledger, limit: Int) {
+  require side.is_valid(ledger), side.has_come_to(limit)
   claim side.has_finished_short_of(ledger, limit)
 }
 
@@ -82,14 +98,25 @@ spec fn are_on_wrong_side(
   moving: Map<GroupId, Int>,
   below: Map<GroupId, Int>,
   above: Map<GroupId, Int>,
+  pivot: GroupId,
   pivot_position: Int,
 ) -> Bool {
-  (every group, position in below { position > pivot_position or moving.has(group) })
+  moving.get(pivot) == pivot_position
+    and (every group, position in below { position > pivot_position or moving.has(group) })
     and (every group, position in above { position < pivot_position or moving.has(group) })
     and every group, position in moving {
-      (below.get(group) == position and position <= pivot_position)
+      group == pivot
+        or (below.get(group) == position and position <= pivot_position)
         or (above.get(group) == position and position >= pivot_position)
     }
+}
+
+spec fn are_among(kept: [Stake], links: [Stake], groups: Map<GroupId, Int>) -> Bool {
+  (every link in kept { links.has(link) }) and every a, _ in groups {
+    every b, _ in groups {
+      if holds(links, a, b) { holds(kept, a, b) }
+    }
+  }
 }
 
 proof fn findings_are_complete(
@@ -102,10 +129,8 @@ proof fn findings_are_complete(
   require down.is_forward, down.is_sound(ledger), down.has_finished_short_of(ledger, pivot_position)
   require not up.is_forward, up.is_sound(ledger), up.has_finished_short_of(ledger, pivot_position)
   require down.met.has(down.start), up.met.has(up.start)
-  require ledger.position(down.start) <= pivot_position <= ledger.position(up.start)
-  require down.met.get(findings.pivot) == pivot_position
-    or up.met.get(findings.pivot) == pivot_position
-  require are_on_wrong_side(findings.moving, down.met, up.met, pivot_position)
-  require findings.followed == down.followed + up.followed
+  require ledger.positions.get(findings.pivot) == pivot_position
+  require are_on_wrong_side(findings.moving, down.met, up.met, findings.pivot, pivot_position)
+  require are_among(findings.followed, down.followed + up.followed, findings.moving)
   claim findings.are_complete(ledger, up.start, down.start)
 }
