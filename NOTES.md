@@ -62,7 +62,8 @@ None.
 - Names are trusted. The index's hash has no secret, so names that are chosen to collide are slow:
   40,000 of them took 18 s to add.
 - A sale may take time in proportion to the size of its group, even if only one company leaves it.
-  So selling a group off takes quadratic time.
+  So selling a group off takes quadratic time. A fusion or a division also takes time for the stakes
+  of each part but the one with the most members and stakes.
 - Selling a stake that isn't held is refused, and so is asking about an unknown company.
 - `apply` ignores empty lines and a byte-order mark at the start. Input that's empty, or only that
   mark, makes no trades and succeeds. A CR alone isn't a line end.

@@ -1,5 +1,8 @@
 # Reviews
 
+The four bugs below have since been mended, and purchases now refuse the look-alike names that the
+first review gives. README.md says what's still slow.
+
 ## 2027-01-09, at 004a8d9
 
 Two bugs. Neither is in the groups, counts, sizes or skipping.

@@ -53,6 +53,20 @@ test "a sale divides a group only if it breaks the circle" with scenarios {
   })
 }
 
+test "a bank trades with its owners, and buys into funds" with scenarios {
+  with_store("", () => {
+    var trades = "buy\tH1\tBank\t1\nbuy\tH2\tBank\t1\nbuy\tH3\tBank\t1\nbuy\tBank\tH1\t1\n"
+      + "sell\tBank\tH1\nbuy\tBank\tH2\t1\nsell\tBank\tH2\nbuy\tBank\tH3\t1\n"
+    expect output_of("apply s", trades) == "6 bought, 2 sold, 3 fusions, 2 divisions\n"
+
+    trades = "buy\tH4\tTrust\nbuy\tFund 1\tFirm\nbuy\tFund 2\tFirm\nbuy\tBank\tFund 1\n"
+      + "buy\tBank\tFund 2\nbuy\tTrust\tFund 1\nbuy\tTrust\tFund 2\nbuy\tFirm\tH4\n"
+    expect output_of("apply s", trades) == "8 bought, 0 sold, 1 fusion, 0 divisions\n"
+    expect output_of("counts s") == "Bank\tFirm\t2\nH1\tBank\t1\nH2\tBank\t1\n"
+    expect output_of("stats s") == "companies\t9\nstakes\t12\ngroups\t4\nlinks\t3\n"
+  })
+}
+
 test "the reports show the groups, and the counts between them" with scenarios {
   with_store("DC CD BA AB AC BD BC DE EE", () => {
     expect output_of("list s") == "A\tB\nC\tD\n"
