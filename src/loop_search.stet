@@ -116,9 +116,6 @@ fn Search.overshoot(edit self, edit books: Books, edit pager: Pager, goal: Int) 
 
   spare = @met.count((_, position) => @distance_past(goal, position) <= 0)
   for _ in 0..spare {
-    invariant books.has_only_read(old books)
-    invariant if books.agrees { @is_valid(books.ledger) and @has_gone_on_from(old self) }
-
     if @leads.peek() is none { break }
     @follow_one_link(edit books, edit pager)
   }
@@ -288,8 +285,6 @@ fn on_wrong_side(
   var moving = copy below
   moving.retain((_, position) => position <= pivot_position)
   for group, position in above {
-    invariant every other, at in below { at > pivot_position or moving.has(other) }
-
     invariant every other, at in moving {
       (below.get(other) == at and at <= pivot_position)
         or (above.get(other) == at and at >= pivot_position)

@@ -77,6 +77,7 @@ fn read_holdings(
   numbers = number_members(members)
   var holdings = Holdings.new()
   for count, member in members {
+    // It has just the large stakes that the members so far hold in members.
     invariant books.has_only_read(old books) and holdings.count == count
     invariant if books.agrees and are_distinct(members) {
       has_only_real(holdings.stakes, large, members)
