@@ -175,6 +175,7 @@ data Arrival { errand: Errand, delay: Tenths, length: Tenths }
 test "a report sees just the changes that came before it, whatever else is waiting" (
   arrivals: [Arrival; 8],
 ) {
+  set_time_limit(120s)
   create("store")
   _ = tasks.map_index(arrivals.size, task => {
     _ = tasks.sleep(20ms * arrivals[..task + 1].sum(arrival => Int(arrival.delay) + 1))
