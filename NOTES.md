@@ -6,32 +6,28 @@ None.
 
 ## Rules that must always hold
 
-1. Two companies share a group exactly when each can be reached from the other through stakes.
+1. Two companies share a group exactly when each can be reached from the other through stakes. With
+   `--at-least`, only the stakes that are that large or unsized count.
 2. Every count between two groups equals the stakes that it stands for.
 3. Selling a stake between different groups never regroups anything, and a sale inside a group
    reexamines only that group.
 4. After a crash, a power cut or a disk failure, I see all of a change or none of it, and never
    half of a regrouping.
-5. A change that I was told is saved stays saved, and one that was refused changes nothing. Nor does
-   a line that was skipped, which doesn't even add a company.
+5. A change that I was told is saved stays saved in the store that it ran on, and harms no other,
+   even if folders were renamed or links repointed meanwhile. One that was refused changes nothing.
+   Nor does a line that was skipped, which doesn't even add a company.
 6. A damaged file is reported, and never gives me a wrong answer.
 7. A list that's cut off anywhere inside a line is refused, and changes nothing, even with
    `--skip-bad`.
-8. When `apply` succeeds, the store is as if I had made each listed trade in turn, apart from those
-   that it skipped, and the summary counts exactly what those trades did.
+8. When `apply` succeeds, each line that isn't empty was either carried out or reported as skipped,
+   and never both. The store is as if I had made the trades that were carried out, in turn, and the
+   summary counts exactly what they did. So a list with no bad line leaves the same companies, stakes
+   and groups with `--skip-bad` as without it.
 9. The sized stakes in a company never total more than 100%.
 10. A stake's size is exactly what was bought less what was sold.
-11. With `--at-least`, two companies share a group exactly when each can be reached from the other
-    through stakes that are that large or unsized.
-12. When `apply --skip-bad` succeeds, each line that isn't empty was either carried out or reported
-    as skipped, and never both.
-13. A list with no bad line leaves the same companies, stakes and groups with `--skip-bad` as
-    without it.
-14. A change that I was told is saved is in the store that it ran on, and harms no other, even if
-    folders were renamed or links repointed meanwhile.
-15. No purchase records a name that isn't in Unicode form NFC, or that has U+00A0, U+00AD, U+200B,
+11. No purchase records a name that isn't in Unicode form NFC, or that has U+00A0, U+00AD, U+200B,
     U+2060 or U+FEFF. A stake that's already recorded under one can still be found and sold.
-16. A report sees every change that was waiting when it started, unless that change failed.
+12. A report sees every change that was waiting when it started, unless that change failed.
 
 ## Other rules
 
@@ -57,7 +53,7 @@ None.
   is UTF-8, isn't empty, has no control characters, and doesn't begin or end with a space. Line
   separators and marks that change the direction of text count as control characters. On the
   command line, one that begins with a dash goes after `--`.
-- Rule 15 also refuses a purchase that would add to a stake under such a name, or that names such a
+- Rule 11 also refuses a purchase that would add to a stake under such a name, or that names such a
   company that's already in the store.
 - Names are trusted. The index's hash has no secret, so names that are chosen to collide are slow:
   40,000 of them took 18 s to add.
@@ -69,7 +65,7 @@ None.
   mark, makes no trades and succeeds. A CR alone isn't a line end.
 - `apply` reports the first bad line, by its number in the input with empty lines counted. On the
   last line, a missing line end comes before any other complaint. A malformed name comes before one
-  that rule 15 refuses, and that comes before a bad size. A no-break space at either end of a name
+  that rule 11 refuses, and that comes before a bad size. A no-break space at either end of a name
   counts as malformed there, though `buy` gives the complaint about NFC.
 - With `--skip-bad`, a line is judged once, after the trades that were made before it, so skipping
   one can make a later one bad. The number skipped has commas, as in `3,483`, and a line's has none.
