@@ -168,7 +168,7 @@ pub fn number_members(members: [CompanyId]) -> Map<CompanyId, u32> {
 pub fn gather(members: [CompanyId], pieces: Pieces) -> List<List<CompanyId>> {
   claim are_gathered(result, members, pieces.ranks)
 
-  var found = List<List<CompanyId>>.filled(pieces.sizes.size, [])
+  var found = List<List<CompanyId>>.filled(pieces.count, [])
   for number, member in members { found[pieces.ranks[number]].push(member) }
 
   found
@@ -204,7 +204,7 @@ pub fn reexamine(
   pieces = holdings.pieces()
   proof if books.agrees { pieces_are_circles(was.stakes, members, holdings, pieces) }
   split(edit books, edit pager, group, members, pieces)
-  pieces.sizes.size
+  pieces.count
 }
 
 fn split(

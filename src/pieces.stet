@@ -58,12 +58,13 @@ type Mark = unseen | open(u32) | closed(u32)
 data Block { start: Size, leads_start: Size }
 
 type Search {
-  marks: List<Mark>,  // with the company's index in `open`, or its piece's in `sizes`
+  // with the company's index in `open`, or its piece's number
+  marks: List<Mark>,
   open: List<u32> = [],
   blocks: List<Block> = [],
   leads: List<u32> = [],
   lead_owners: ProofOnly<List<Size>> = proof_only([]),  // as indexes in `open`
-  sizes: List<Size> = [],
+  closed_count: Size = 0,
 }
 
 fn Search.enter(edit self, holdings: Holdings, company: u32) {
@@ -106,7 +107,7 @@ fn Search.close_block(edit self, holdings: Holdings) {
   claim @is_valid(holdings), @has_gone_on_from(old self)
 
   start = @blocks[@blocks.size - 1].start
-  piece = u32(@sizes.size)
+  piece = u32(@closed_count)
   for at in start..@open.size {
     invariant every company, mark in old @marks {
       @marks[company]
@@ -116,7 +117,7 @@ fn Search.close_block(edit self, holdings: Holdings) {
     @marks[@open[at]] = :closed(piece)
   }
 
-  @sizes.push(@open.size - start)
+  @closed_count += 1
   @open.truncate(start)
   @blocks.truncate(@blocks.size - 1)
 }
@@ -136,12 +137,12 @@ fn Search.step(edit self, holdings: Holdings) {
 }
 
 // `ranks` has the number of each company's piece.
-pub data Pieces { ranks: List<Size>, sizes: List<Size> }
+pub data Pieces { ranks: List<Size>, count: Size }
 
 // Each piece is a circle, and comes before any other that it holds stakes in.
 pub spec fn Pieces.are_right(self, holdings: Holdings) -> Bool {
   @ranks.size == holdings.count
-    and (every rank in @ranks { rank < @sizes.size })
+    and (every rank in @ranks { rank < @count })
     and every a, a_rank in @ranks {
       every b, b_rank in @ranks {
         (a_rank != b_rank or reaches(holdings.stakes, a, b))
@@ -169,8 +170,8 @@ pub fn Holdings.pieces(self) -> Pieces {
   // A piece is closed after all those that it holds stakes in.
   ranks = search.marks.map(mark => {
     :closed(piece) = mark else panic("every company's piece has been closed")
-    Size(search.sizes.size - 1 - piece)
+    Size(search.closed_count - 1 - piece)
   })
 
-  Pieces { ranks, sizes: search.sizes.reversed() }
+  Pieces { ranks, count: search.closed_count }
 }

@@ -2,8 +2,10 @@ import ./verdict
 
 type Company = u32 where it < 7
 
-// The proof leaves out the sizes, and that the search ends without a panic.
-test "the pieces pass the check, and have their sizes" (pairs: List<(Company, Company)>) {
+// The proof leaves out that no piece is empty, and that the search ends without a panic.
+test "the pieces pass the check, and are as many as their count says" (
+  pairs: List<(Company, Company)>,
+) {
   var holdings = Holdings()
   for next in 0..7 {
     for (owner, company) in pairs {
@@ -13,9 +15,7 @@ test "the pieces pass the check, and have their sizes" (pairs: List<(Company, Co
     holdings.end_company()
   }
 
-  Pieces { ranks, sizes } = holdings.pieces()
+  Pieces { ranks, count } = holdings.pieces()
   expect verdict.are_groups_right(pairs.map(((owner, company)) => Stake { owner, company }), ranks)
-  for piece, size in sizes {
-    expect size > 0 and size == ranks.count(rank => rank == piece)
-  }
+  expect Set.of(ranks).keys().sorted() == List.filled_by(count, piece => piece)
 }

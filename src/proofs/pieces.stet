@@ -21,7 +21,7 @@ spec fn Search.are_marks_right(self) -> Bool {
       match mark {
         :unseen => true
         :open(index) => index < @open.size and @open[index] == company
-        :closed(piece) => piece < @sizes.size
+        :closed(piece) => piece < @closed_count
       }
     }
 }
