@@ -7,9 +7,10 @@ import ./books { Books, StakeCursor, first_stake }
 import ./layout { CompanyId, GroupId }
 import ./ledger { Ledger, are_distinct, is_reordered }
 import ./moves { move_company }
-import ./pieces { Holdings, Pieces }
+import ./pieces { Pieces }
 import ./routes { Stake, holds, is_joined, joins_through, reach_is_transitive, reaches }
 import ./storage/pager { Pager }
+import ./subgroups { are_circles, gather }
 import ./weights
 
 // A breadth-first search that follows one stake at a time.
@@ -82,98 +83,6 @@ fn has_path(
   }
 }
 
-// Looking a stake up takes about as long as listing this many.
-const lookup_cost = 8
-
-// Lists companies that this owner holds stakes in, including all such members. A fund in a small
-// group may hold very many stakes outside it, and then it's quicker to look each member up.
-fn held_by(
-  edit books: Books,
-  edit pager: Pager,
-  owner: CompanyId,
-  members: [CompanyId],
-) -> List<CompanyId> {
-  spec stakes = old books.ledger.stakes
-  claim books.has_only_read(old books)
-  claim if succeeds and books.agrees {
-    (every company in result { holds(stakes, owner, company) }) and every member in members {
-      if holds(stakes, owner, member) { result.has(member) }
-    }
-  }
-
-  too_many = lookup_cost * members.size
-  listed = books.neighbors(edit pager, owner, is_forward: true, at_most: too_many)
-  if listed.size < too_many {
-    proof if books.agrees { ledger.neighbors_are_held(stakes, owner, listed) }
-    return listed
-  }
-
-  var held = List<CompanyId>()
-  for member in members {
-    if books.holding(edit pager, owner, member) is not :nothing { held.push(member) }
-  }
-
-  held
-}
-
-// Reads the stakes among a group's members, who are numbered by their places in this list.
-fn read_holdings(edit books: Books, edit pager: Pager, members: [CompanyId]) -> Holdings {
-  spec stakes = old books.ledger.stakes
-  claim books.has_only_read(old books)
-  claim if succeeds { result.count == members.size }
-  claim if succeeds and books.agrees and are_distinct(members) {
-    has_only_real(result.stakes, stakes, members)
-      and has_all_real(result.stakes, stakes, members, members.size)
-  }
-
-  numbers = number_members(members)
-  var holdings = Holdings.new()
-  for count, member in members {
-    invariant books.has_only_read(old books) and holdings.count == count
-    invariant if books.agrees and are_distinct(members) {
-      has_only_real(holdings.stakes, stakes, members)
-        and has_all_real(holdings.stakes, stakes, members, count)
-    }
-
-    held = held_by(edit books, edit pager, member, members)
-    for at, company in held {
-      invariant if books.agrees and are_distinct(members) {
-        has_only_real(holdings.stakes, stakes, members)
-          and has_all_real(holdings.stakes, stakes, members, count)
-      }
-
-      invariant every done in 0..at {
-        if numbers.get(held[done]) is some(number) { holds(holdings.stakes, count, number) }
-      }
-
-      if numbers.get(company) is some(number) { holdings.add(number) }
-    }
-
-    holdings.end_company()
-  }
-
-  holdings
-}
-
-pub fn number_members(members: [CompanyId]) -> Map<CompanyId, u32> {
-  claim every member in members { result.has(member) }
-  claim every member, number in result { members.get(number) == member }
-
-  var numbers = Map<CompanyId, u32>()
-  for number, member in members { numbers[member] = u32(number) }
-  numbers
-}
-
-// Returns the members of each piece.
-pub fn gather(members: [CompanyId], pieces: Pieces) -> List<List<CompanyId>> {
-  claim are_gathered(result, members, pieces.ranks)
-
-  var found = List<List<CompanyId>>.filled(pieces.count, [])
-  for number, member in members { found[pieces.ranks[number]].push(member) }
-
-  found
-}
-
 // Restores the groups after `owner` has sold its stake in another member of its group. Returns the
 // number of groups that it was divided into, or none if it's still a circle.
 pub fn reexamine(
@@ -200,9 +109,7 @@ pub fn reexamine(
   if has_path(edit books, edit pager, group, owner, company) { return none }
 
   members = books.members_of(edit pager, group)
-  holdings = read_holdings(edit books, edit pager, members)
-  pieces = holdings.pieces()
-  proof if books.agrees { pieces_are_circles(was.stakes, members, holdings, pieces) }
+  pieces = subgroups.sort_into_pieces(edit books, edit pager, members, least: none)
   split(edit books, edit pager, group, members, pieces)
   pieces.count
 }

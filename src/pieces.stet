@@ -50,7 +50,8 @@ fn Holdings.of(self, owner: u32) -> [u32] {
   @held[@starts[owner]..@starts[Int(owner) + 1]]
 }
 
-// A company is open from when it's met until its piece is complete.
+// A company is open from when it's met until its piece is complete. Its mark has its index in
+// `open` until then, and afterward the number of pieces that closed before its own.
 type Mark = unseen | open(u32) | closed(u32)
 
 // Open companies that are known to be in one circle, and the stakes of theirs that are left to
@@ -58,7 +59,6 @@ type Mark = unseen | open(u32) | closed(u32)
 data Block { start: Size, leads_start: Size }
 
 type Search {
-  // with the company's index in `open`, or its piece's number
   marks: List<Mark>,
   open: List<u32> = [],
   blocks: List<Block> = [],

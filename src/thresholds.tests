@@ -11,7 +11,7 @@ with Fs, Disk, FileInfo, FileControl = FakeDisk.new()
 
 fn from_units(units: Int) -> Percent { Percent { points: Points.units(units) } }
 
-// Early companies hold many stakes and late ones few, so both lists of candidates are used.
+// Early companies hold many stakes and late ones few, so both ways of finding them are used.
 test "at each threshold, the reports agree with the model" (seed: u64) {
   set_time_limit(120s)
   in_new_store((edit pages) => {

@@ -1,18 +1,5 @@
 part of thresholds
 
-proof fn large_stakes_are_held(ledger: Ledger, least: Percent) {
-  claim every owner: CompanyId {
-    every company: CompanyId {
-      holds(ledger.stakes_of_at_least(least), owner, company)
-        == may_be_at_least(ledger.holding(Stake { owner, company }), least)
-    }
-  }
-
-  claim every stake in ledger.stakes_of_at_least(least) {
-    holds(ledger.stakes, stake.owner, stake.company)
-  }
-}
-
 proof fn groups_only_divide(ledger: Ledger, least: Percent, a: Int, b: Int) {
   require ledger.is_ordered(ledger.stakes)
   claim if ledger.are_together_at(least, a, b) { ledger.group(a) == ledger.group(b) }

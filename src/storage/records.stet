@@ -123,7 +123,3 @@ pub fn Chain.size_up_to(self, edit pager: Pager, head: Id, limit: Size) -> Size 
   for size in 0..limit { item = @after(edit pager, head, item) else return size }
   limit
 }
-
-pub fn Chain.is_longer_than(self, edit pager: Pager, head: Id, size: Size) -> Bool {
-  @size_up_to(edit pager, head, size + 1) > size
-}
