@@ -5,26 +5,11 @@ import server/scenarios {
   CommandResult, check_all_or_nothing, check_concurrent, main_host, power_loss, read_file_bytes,
   remove_file, run_command, start_command, write_file,
 }
+import ./end_to_end/complaints { bad_name, bad_shape, bad_size, look_alike, no_line_end, size_form }
+import ./end_to_end/harness { as_lines, failure, output_of, store_files, with_store }
 import ./model { Model, as_percent }
 
-fn output_of(arguments: Str, input: Str = "") -> Text {
-  outcome = run_command(arguments, input: input)
-  expect outcome.exit_code == 0 and outcome.stderr == ""
-  outcome.stdout
-}
-
-fn failure(exit_code: Int, message: Str) -> CommandResult {
-  CommandResult { exit_code, stderr: "circles: {message}\n" }
-}
-
-// Runs a scene with a store named s, which has a stake for each pair of letters, such as "AB".
-fn with_store(pairs: Str, scene: fn()) {
-  scenarios.run(main, autostart: false, () => {
-    _ = output_of("init s")
-    for pair in pairs.words() { _ = output_of("buy s {pair[..1]} {pair[1..]}") }
-    scene()
-  })
-}
+pub fn on_empty_machine(scene: fn()) { scenarios.run(main, autostart: false, scene) }
 
 test "stakes are kept between runs, and each only once" with scenarios {
   with_store("BC AB AA", () => {
@@ -115,20 +100,12 @@ test "one bad line cancels all the trades" with scenarios {
     expect_line_refused("buy\tB\tC", "B already holds a stake in C")
     expect_line_refused("sell\tC\tB", "C holds no stake in B")
     expect_line_refused([0xff], "it isn't UTF-8")
-    expect_line_refused(
-      "buy\tA\t",
-      "a name must not be empty, have control characters, or begin or end with a space",
-    )
+    expect_line_refused("buy\tA\t", bad_name)
     for line in ["buy A C", "own\tA\tC", "buy\tA\tC\t5\t5", "buy\tA\tC\t5\t"] {
-      expect_line_refused(
-        line,
-        "expected buy or sell, an owner and a company, with tabs between them",
-      )
+      expect_line_refused(line, bad_shape)
     }
   })
 }
-
-const no_line_end = "it has no line end, so the input may have been cut off"
 
 test "a list whose last line has no line end is refused" with scenarios {
   with_store("", () => {
@@ -167,8 +144,6 @@ test "a list that's cut off anywhere inside a line is refused, and changes nothi
     }
   })
 }
-
-fn as_lines(lines: [Text]) -> Text { lines.map(line => "{line}\n").join("") }
 
 type Company = a | b | c | d | e
 type Batches = List<List<(Company, Company)>> where it.size <= 4
@@ -279,9 +254,9 @@ table Fault | line: Str           | problem: Str {
   held      | "buy\tA\tB"         | "A already holds a stake in B"
   not_held  | "sell\tB\tA"        | "B holds no stake in A"
   unknown   | "sell\tA\tZ"        | "no company is named Z"
-  blank     | " "                 | "expected buy or sell, an owner and a company, with tabs between them"
-  invisible | "buy\tA\tB\u{200b}" | "a name must be in Unicode form NFC, with no invisible character or no-break space"
-  stray_cr  | "buy\tA\tC\r\r"     | "a name must not be empty, have control characters, or begin or end with a space"
+  blank     | " "                 | bad_shape
+  invisible | "buy\tA\tB\u{200b}" | look_alike
+  stray_cr  | "buy\tA\tC\r\r"     | bad_name
 }
 
 test "apply names the first bad line by its place in the input" (
@@ -373,7 +348,7 @@ test "a size in any other form is a wrong command line" with scenarios {
         "together s A B --at-least",
       ] {
         outcome = run_command("{command} '{size}'")
-        expect outcome.exit_code == 2 and outcome.stderr.contains(percent.form)
+        expect outcome.exit_code == 2 and outcome.stderr.contains(size_form)
       }
     }
 
@@ -451,9 +426,7 @@ test "trades with and without sizes agree with the model" (deals: List<Deal>) wi
 test "a size in any other form is a bad line" with scenarios {
   with_store("AB", () => {
     for size in bad_sizes + ["D"] {
-      for trade in ["buy\tA\tC", "sell\tA\tB"] {
-        expect_line_refused("{trade}\t{size}", "a size {percent.form}")
-      }
+      for trade in ["buy\tA\tC", "sell\tA\tB"] { expect_line_refused("{trade}\t{size}", bad_size) }
     }
   })
 }
@@ -539,8 +512,6 @@ test "a threshold judges each stake alone, keeps the unsized ones and changes no
 
 // ## Skipping bad lines
 
-const bad_shape = "expected buy or sell, an owner and a company, with tabs between them"
-
 test "lists with bad lines, from the first to the reports" with scenarios {
   with_store("", () => {
     var trades = "buy\tAcme\tBolt\nbuy\tAcme\tBolt\nbuy\tBolt\tAcme\t33.34\n"
@@ -557,7 +528,7 @@ test "lists with bad lines, from the first to the reports" with scenarios {
       "line 4: the stakes in Acme would total 100.02%",
       "line 5: Delta holds no stake in Acme",
       "line 6: {bad_shape}",
-      "line 7: a size must be above 0 and at most 100, in digits with up to four after a point",
+      "line 7: {bad_size}",
       "3 bought, 2 sold, 1 fusion, 1 division, 4 skipped",
     ])
 
@@ -588,7 +559,7 @@ test "a skipped line writes nothing, and adds no company" with scenarios {
       stdout: as_lines([
         "line 1: the stakes in B would total 101%",
         "line 2: no company is named New",
-        "line 3: a size {percent.form}",
+        "line 3: {bad_size}",
         "line 4: it isn't UTF-8",
         "0 bought, 0 sold, 0 fusions, 0 divisions, 4 skipped",
       ]),
@@ -678,11 +649,6 @@ test "a list with no bad line leaves the same pages with the option as without i
 
 // ## Names that look alike
 
-const bad_name = "a name must not be empty, have control characters, or begin or end with a space"
-
-const look_alike =
-  "a name must be in Unicode form NFC, with no invisible character or no-break space"
-
 test "a name that could pass for another can't hide a circle" with scenarios {
   with_store("", () => {
     trades = as_lines([
@@ -736,17 +702,46 @@ test "a purchase is refused with a look-alike on either side" with scenarios {
   })
 }
 
-// A version that let them be bought made this store. U holds 10% of each look-alike, which holds an
-// unsized stake in U.
-const look_alike_pages: [u8] = embed "golden/look_alikes/pages"
-const look_alike_journal: [u8] = embed "golden/look_alikes/journal"
+// ## Stores and command lines
+
+// Earlier versions made these stores. Don't make them again to get a test to pass, since a change
+// to the layout or to a hash function would misread real stores too.
+
+// It has no sizes, and no copy of its seal.
+const first_version_store = embed "golden/first_version/"
+
+// U holds 10% of each look-alike, which holds an unsized stake in U.
+const look_alike_store = embed "golden/look_alikes/"
+
+fn with_old_store(files: [(Str, [u8])], scene: fn()) {
+  on_empty_machine(() => {
+    for (name, bytes) in files { write_file("s/{name}", bytes) }
+    scene()
+  })
+}
+
+test "a store from the first version can still be read and changed" with scenarios {
+  with_old_store(first_version_store, () => {
+    expect output_of("check s") == "ok\n" and output_of("list s") == "Acme Ltd\tBolt\n"
+    expect output_of("counts s") == "Acme Ltd\tCrane\t2\nCrane\tDelta\t1\n"
+    expect output_of("buy s Delta Bolt") == "fused 3 groups into one\n"
+    expect output_of("check s") == "ok\n"
+  })
+}
+
+test "the stakes in a store from before sizes are unsized" with scenarios {
+  with_old_store(first_version_store, () => {
+    expect run_command("sell s Crane Delta 1") == failure(1, "Crane's stake in Delta has no size")
+    _ = output_of("buy s Echo Delta 100")
+    expect output_of("stakes s").ends_with("Crane\tDelta\nEcho\tDelta\t100\n")
+    expect output_of("check s") == "ok\n"
+  })
+}
 
 test "a stake that's recorded under a look-alike can be found and sold, but not added to"
     with scenarios {
   name = each(look_alikes)
-  scenarios.run(main, autostart: false, () => {
-    write_file("s/pages", look_alike_pages)
-    write_file("s/journal", look_alike_journal)
+  with_old_store(look_alike_store, () => {
     expect output_of("check s") == "ok\n" and output_of("owners s '{name}'") == "U\t10\n"
     expect output_of("together s U '{name}'") == "yes\n"
     expect run_command("buy s U '{name}' 1").exit_code == 2
@@ -756,35 +751,6 @@ test "a stake that's recorded under a look-alike can be found and sold, but not 
     ) == "line 1: {look_alike}\n0 bought, 2 sold, 0 fusions, 1 division, 1 skipped\n"
     expect output_of("sell s U '{name}' 6") == "no regrouping\n"
     expect output_of("group s '{name}'") == "{name}\n" and output_of("owners s '{name}'") == ""
-  })
-}
-
-// ## Stores and command lines
-
-// The first version made this store, which has no copy of its seal. Don't make it again to get this
-// test to pass, since a change to the layout or to a hash function would misread real stores too.
-const golden_pages: [u8] = embed "golden/pages"
-const golden_journal: [u8] = embed "golden/journal"
-
-test "a store from the first version can still be read and changed" with scenarios {
-  scenarios.run(main, autostart: false, () => {
-    write_file("s/pages", golden_pages)
-    write_file("s/journal", golden_journal)
-    expect output_of("check s") == "ok\n" and output_of("list s") == "Acme Ltd\tBolt\n"
-    expect output_of("counts s") == "Acme Ltd\tCrane\t2\nCrane\tDelta\t1\n"
-    expect output_of("buy s Delta Bolt") == "fused 3 groups into one\n"
-    expect output_of("check s") == "ok\n"
-  })
-}
-
-test "the stakes in a store from before sizes are unsized" with scenarios {
-  scenarios.run(main, autostart: false, () => {
-    write_file("s/pages", golden_pages)
-    write_file("s/journal", golden_journal)
-    expect run_command("sell s Crane Delta 1") == failure(1, "Crane's stake in Delta has no size")
-    _ = output_of("buy s Echo Delta 100")
-    expect output_of("stakes s").ends_with("Crane\tDelta\nEcho\tDelta\t100\n")
-    expect output_of("check s") == "ok\n"
   })
 }
 
@@ -798,7 +764,7 @@ test "only init makes a store, and never over another" with scenarios {
 
 test "a store's folder can be spelled in any usual way" with scenarios {
   folder = each("s", "s/", "s/.", "s/./", "./s", "s//", "s/./.")
-  scenarios.run(main, autostart: false, () => {
+  on_empty_machine(() => {
     _ = output_of("init {folder}")
     _ = output_of("buy {folder} A B")
     expect output_of("stakes {folder}") == "A\tB\n" and output_of("stakes s") == "A\tB\n"
@@ -852,7 +818,7 @@ test "whatever fails, a change is saved whole or not at all" with scenarios {
 }
 
 test "whatever fails, init leaves an empty store or none" with scenarios {
-  scenarios.run(main, autostart: false, () => {
+  on_empty_machine(() => {
     check_all_or_nothing("init s", reads: ["stats s"], ignored_files: may_lag)
   })
 }
@@ -952,7 +918,7 @@ fn Swap.take_away(self, store: Path) {
 test "a command uses one store, whenever another takes its place" with scenarios {
   set_time_limit(120s)
   (swap, is_change, operation) = (each(Swap.all), each(true, false), each(1..=50))
-  scenarios.run(main, autostart: false, () => {
+  on_empty_machine(() => {
     for step in ["init a", "buy a A B", "init b", "buy b C D", "buy b C E"] { _ = output_of(step) }
     (a_files, b_files) = (store_files("a"), store_files("b"))
     swap.put_in_place("a")
@@ -1051,10 +1017,6 @@ const store_commands: List<Text> = [
   "owners s A",
   "list s --at-least 1",
 ]
-
-fn store_files(store: Str = "s") -> List<List<u8>?> {
-  ["journal", "pages", "seal"].map(name => read_file_bytes("{store}/{name}"))
-}
 
 // Every command reports the damage, and leaves the files as they are.
 fn expect_damage(problem: Str) {

@@ -1,0 +1,28 @@
+// The tests in this folder run the real main on a simulated machine. These are their helpers.
+import server/scenarios { CommandResult, read_file_bytes, run_command }
+import ../main { on_empty_machine }
+
+pub fn output_of(arguments: Str, input: Str = "") -> Text {
+  outcome = run_command(arguments, input: input)
+  expect outcome.exit_code == 0 and outcome.stderr == ""
+  outcome.stdout
+}
+
+pub fn failure(exit_code: Int, message: Str) -> CommandResult {
+  CommandResult { exit_code, stderr: "circles: {message}\n" }
+}
+
+pub fn as_lines(lines: [Text]) -> Text { lines.map(line => "{line}\n").join("") }
+
+// Runs a scene with a store named s, which has a stake for each pair of letters, such as "AB".
+pub fn with_store(pairs: Str, scene: fn()) {
+  on_empty_machine(() => {
+    _ = output_of("init s")
+    for pair in pairs.words() { _ = output_of("buy s {pair[..1]} {pair[1..]}") }
+    scene()
+  })
+}
+
+pub fn store_files(store: Str = "s") -> List<List<u8>?> {
+  ["journal", "pages", "seal"].map(name => read_file_bytes("{store}/{name}"))
+}
