@@ -6,8 +6,9 @@ import server/scenarios {
   remove_file, run_command, start_command, write_file,
 }
 import ./end_to_end/complaints { bad_name, bad_shape, bad_size, look_alike, no_line_end, size_form }
+import ./end_to_end/deals { Deal, Fault, Listing, OneOfFive, OneOfThree }
 import ./end_to_end/harness { as_lines, failure, output_of, store_files, with_store }
-import ./model { Model, as_percent }
+import ./model { Model }
 
 pub fn on_empty_machine(scene: fn()) { scenarios.run(main, autostart: false, scene) }
 
@@ -145,32 +146,23 @@ test "a list that's cut off anywhere inside a line is refused, and changes nothi
   })
 }
 
-type Company = a | b | c | d | e
-type Batches = List<List<(Company, Company)>> where it.size <= 4
+type Commits = List<List<Deal<OneOfFive>>> where it.size <= 4
 
-test "the output agrees with the model from one commit to the next" (batches: Batches)
+test "the output agrees with the model from one commit to the next" (commits: Commits)
     with scenarios {
   with_store("", () => {
     var model = Model {}
-    for trades in batches {
-      var input = ""
-      for (owner, company) in trades {
-        is_held = model.stakes.has((owner.name, company.name))
-        if is_held {
-          model.sell(owner.name, company.name)
-        } else {
-          model.buy(owner.name, company.name)
-        }
+    for deals in commits {
+      var listing = Listing { model }
+      for deal in deals { listing.add_deal(deal.toggled(listing.model)) }
+      _ = output_of("apply s", listing.text)
+      model = listing.model
 
-        input.add("{if is_held { "sell" } else { "buy" }}\t{owner.name}\t{company.name}\n")
-      }
-
-      _ = output_of("apply s", input)
       expect output_of("check s") == "ok\n"
       circles = model.groups().filter(group => group.size > 1)
       expect output_of("list s") == as_lines(circles.map(group => group.join("\t")))
       expect output_of("counts s") == as_lines(model.counts().map(((a, b, n)) => "{a}\t{b}\t{n}"))
-      expect output_of("stakes s") == as_lines(model.stakes.map(((a, b)) => "{a}\t{b}").sorted())
+      expect output_of("stakes s") == as_lines(model.stake_lines())
     }
   })
 }
@@ -196,51 +188,30 @@ test "apply counts empty lines when it names a bad one" with scenarios {
   })
 }
 
-type Trader = a | b | c  // With so few, trades often fuse and divide groups.
+// A line with no deal is empty.
+data Line { deal: Deal<OneOfThree>?, has_cr: Bool }
 
-// A line with no pair is empty.
-data Line { pair: (Trader, Trader)?, has_cr: Bool }
-
-// A good list of trades, with the register that it should leave and the summary that it should get.
-data Listing { text: Text = "", model: Model = Model {}, summary: Summary = Summary {} }
-
-fn Listing.new(has_mark: Bool, lines: [Line]) -> Listing {
+fn good_listing(has_mark: Bool, lines: [Line]) -> Listing {
   var listing = Listing { text: if has_mark { "\u{feff}" } else { "" } }
   for line in lines {
-    if line.pair is some((owner, company)) { listing.add_trade(owner.name, company.name) }
-    listing.text.add(if line.has_cr { "\r\n" } else { "\n" })
+    match line.deal {
+      some(deal) => listing.add_deal(deal.toggled(listing.model), line.has_cr)
+      none => listing.add_empty_line(line.has_cr)
+    }
   }
 
   listing
-}
-
-// Sells the stake if it's held, and otherwise buys it.
-fn Listing.add_trade(edit self, owner: Str, company: Str) {
-  @model.companies.extend([owner, company])
-  groups_before = @model.groups().size
-  if @model.stakes.has((owner, company)) {
-    @text.add("sell\t{owner}\t{company}")
-    @model.sell(owner, company)
-    @summary.sold += 1
-  } else {
-    @text.add("buy\t{owner}\t{company}")
-    @model.buy(owner, company)
-    @summary.bought += 1
-  }
-
-  if @model.groups().size < groups_before { @summary.fusions += 1 }
-  if @model.groups().size > groups_before { @summary.divisions += 1 }
 }
 
 test "apply makes just the trades that are listed, and counts what they did" (
   has_mark: Bool,
   lines: List<Line>,
 ) with scenarios {
-  Listing { text, model, summary } = Listing(has_mark, lines)
+  listing = good_listing(has_mark, lines)
   with_store("", () => {
-    expect output_of("apply s", text) == summarize(summary)
-    expect output_of("stakes s") == as_lines(model.stakes.map(((a, b)) => "{a}\t{b}").sorted())
-    expect output_of("stats s").starts_with("companies\t{model.companies.size}\n")
+    expect output_of("apply s", listing.text) == "{listing.summary()}\n"
+    expect output_of("stakes s") == as_lines(listing.model.stake_lines())
+    expect output_of("stats s").starts_with("companies\t{listing.model.companies.size}\n")
   })
 }
 
@@ -250,15 +221,6 @@ test "apply's summary prints each of its numbers in its place" (numbers: [Size; 
   expect printed.words().filter_map(word => word.to_int()) == [bought, sold, fusions, divisions]
 }
 
-table Fault | line: Str           | problem: Str {
-  held      | "buy\tA\tB"         | "A already holds a stake in B"
-  not_held  | "sell\tB\tA"        | "B holds no stake in A"
-  unknown   | "sell\tA\tZ"        | "no company is named Z"
-  blank     | " "                 | bad_shape
-  invisible | "buy\tA\tB\u{200b}" | look_alike
-  stray_cr  | "buy\tA\tC\r\r"     | bad_name
-}
-
 test "apply names the first bad line by its place in the input" (
   has_mark: Bool,
   earlier: List<Line>,
@@ -266,7 +228,7 @@ test "apply names the first bad line by its place in the input" (
   second: Fault?,
   is_cut: Bool,
 ) with scenarios {
-  var text = Listing(has_mark, earlier).text + first.line
+  var text = good_listing(has_mark, earlier).text + first.line
   if second is some(fault) { text.add("\n\n{fault.line}") }
   if not is_cut { text.add("\n") }
   problem = if is_cut and second is none { no_line_end } else { first.problem }
@@ -356,61 +318,13 @@ test "a size in any other form is a wrong command line" with scenarios {
   })
 }
 
-// In ten-thousandths of a percent. These often add up to a limit exactly, or miss it by one.
-table Amount | units: Int {
-  least      | 1
-  nearly_25  | 249_999
-  quarter    | 250_000
-  half       | 500_000
-  everything | 1_000_000
-}
-
-data Deal { is_sale: Bool, owner: Trader, company: Trader, amount: Amount? }
-
-fn Deal.fields(self) -> List<Text> {
-  var fields: List<Text> = [if @is_sale { "sell" } else { "buy" }, @owner.name, @company.name]
-  if @amount is some(amount) { fields.push(as_percent(amount.units)) }
-  fields
-}
-
-// Returns what the deal should print, or why it should be refused.
-fn Deal.make(self, edit model: Model) -> CommandResult {
-  (owner, company, size) = (@owner.name, @company.name, @amount?.units)
-  newcomers = Set.of([owner, company]).count(name => not model.companies.has(name))
-  was = model.groups().size + newcomers
-  refusal = if @is_sale {
-    model.try_to_sell(owner, company, size)
-  } else {
-    model.try_to_buy(owner, company, size)
-  }
-
-  if refusal is some(message) { return failure(1, message) }
-  now = model.groups().size
-  if now < was {
-    return CommandResult { stdout: "fused {was - now + 1} groups into one\n" }
-  }
-
-  if now > was {
-    return CommandResult { stdout: "divided one group into {now - was + 1}\n" }
-  }
-
-  CommandResult { stdout: "no regrouping\n" }
-}
-
-// Counts a deal that was made, by what it should print.
-fn Deal.count(self, edit summary: Summary, printed: Str) {
-  if @is_sale { summary.sold += 1 } else { summary.bought += 1 }
-  summary.fusions += Int(printed.starts_with("fused"))
-  summary.divisions += Int(printed.starts_with("divided"))
-}
-
-test "trades with and without sizes agree with the model" (deals: List<Deal>) with scenarios {
+test "trades with and without sizes agree with the model" (deals: List<Deal<OneOfThree>>)
+    with scenarios {
   set_time_limit(120s)
   with_store("", () => {
     var model = Model {}
     for deal in deals {
-      fields = deal.fields()
-      expect run_command("{fields[0]} s {fields[1..].join(" ")}") == deal.make(edit model)
+      expect run_command(deal.arguments()) == deal.make(edit model).command_result()
       expect output_of("stakes s") == as_lines(model.stake_lines())
     }
 
@@ -444,24 +358,22 @@ test "a later sale doesn't excuse a purchase that goes over 100%" with scenarios
   })
 }
 
-test "a list with sizes does what its trades would do in turn" (deals: List<Deal>) with scenarios {
+test "a list with sizes does what its trades would do in turn" (deals: List<Deal<OneOfThree>>)
+    with scenarios {
   with_store("", () => {
-    var model = Model {}, summary = Summary {}, lines = List<Text>()
+    var good = Listing {}
     for deal in deals {
-      line = deal.fields().join("\t")
-      outcome = deal.make(edit model)
-      if outcome.stderr.strip_prefix("circles: ") is some(refusal) {
-        expect run_command("apply s", input: as_lines(lines + [line]))
-          == failure(1, "line {lines.size + 1}: {refusal.trim()}")
-        continue
+      var longer = good
+      longer.add_deal(deal)
+      match longer.complaints.first() {
+        some(complaint) =>
+          expect run_command("apply s", input: longer.text) == failure(1, complaint)
+        none => good = longer
       }
-
-      lines.push(line)
-      deal.count(edit summary, outcome.stdout)
     }
 
-    expect output_of("apply s", as_lines(lines)) == summarize(summary)
-    expect output_of("stakes s") == as_lines(model.stake_lines())
+    expect output_of("apply s", good.text) == "{good.summary()}\n"
+    expect output_of("stakes s") == as_lines(good.model.stake_lines())
   })
 }
 
@@ -589,57 +501,43 @@ test "a list that's cut off is refused, whatever was skipped before the cut" wit
   })
 }
 
-type Entry = deal(Deal) | fault(Fault) | empty
+type Entry = deal(Deal<OneOfThree>) | fault(Fault) | empty
 
-// The faults are about the companies A and B, which no deal names.
 test "each line is carried out or reported, as the model judges it in its turn" (
   entries: List<Entry>,
   has_cr: Bool,
 ) with scenarios {
-  var model = Model {}, summary = Summary {}, input = "", complaints = List<Text>()
-  model.buy("A", "B")
-  for at, entry in entries {
+  var listing = Listing {}
+  listing.model.buy("A", "B")
+  for entry in entries {
     match entry {
-      :deal(deal) => {
-        input.add(deal.fields().join("\t"))
-        outcome = deal.make(edit model)
-        if outcome.stderr.strip_prefix("circles: ") is some(refusal) {
-          complaints.push("line {at + 1}: {refusal}")
-        } else {
-          deal.count(edit summary, outcome.stdout)
-        }
-      }
-      :fault(fault) => {
-        input.add(fault.line)
-        complaints.push("line {at + 1}: {fault.problem}\n")
-      }
-      :empty => {}
+      :deal(deal) => listing.add_deal(deal, has_cr)
+      :fault(fault) => listing.add_fault(fault, has_cr)
+      :empty => listing.add_empty_line(has_cr)
     }
-
-    input.add(if has_cr { "\r\n" } else { "\n" })
   }
 
+  summary = "{listing.summary()}, {listing.complaints.size.with_commas()} skipped"
   with_store("AB", () => {
-    expect output_of("apply s --skip-bad", input)
-      == complaints.join("") + summarize(summary, complaints.size)
-    expect output_of("stakes s") == as_lines(model.stake_lines())
-    expect output_of("stats s").starts_with("companies\t{model.companies.size}\n")
+    expect output_of("apply s --skip-bad", listing.text) == as_lines(listing.complaints + [summary])
+    expect output_of("stakes s") == as_lines(listing.model.stake_lines())
+    expect output_of("stats s").starts_with("companies\t{listing.model.companies.size}\n")
     expect output_of("check s") == "ok\n"
   })
 }
 
 test "a list with no bad line leaves the same pages with the option as without it" (
-  deals: List<Deal>,
+  deals: List<Deal<OneOfThree>>,
 ) with scenarios {
-  var model = Model {}, input = ""
+  var model = Model {}, listing = Listing {}
   for deal in deals {
-    if deal.make(edit model).exit_code == 0 { input.add("{deal.fields().join("\t")}\n") }
+    if deal.make(edit model) is not :refused(_) { listing.add_deal(deal) }
   }
 
   with_store("", () => {
     _ = output_of("init t")
-    expect output_of("apply t --skip-bad", input)
-      == output_of("apply s", input).replace("\n", ", 0 skipped\n")
+    expect output_of("apply t --skip-bad", listing.text)
+      == output_of("apply s", listing.text).replace("\n", ", 0 skipped\n")
     expect read_file_bytes("t/pages") == read_file_bytes("s/pages")
     for report in ["stats", "stakes", "list"] {
       expect output_of("{report} t") == output_of("{report} s")
