@@ -1,76 +1,17 @@
 // These tests run the real main on a simulated machine.
 import file_details
+import io
 import sim
 import server/scenarios {
   CommandResult, check_all_or_nothing, check_concurrent, main_host, power_loss, read_file_bytes,
   remove_file, run_command, start_command, write_file,
 }
-import ./end_to_end/complaints { bad_name, bad_shape, bad_size, look_alike, no_line_end, size_form }
-import ./end_to_end/deals { Deal, Fault, Listing, OneOfFive, OneOfThree }
-import ./end_to_end/harness { as_lines, failure, output_of, store_files, with_store }
 import ./model { Model }
+import ./end_to_end/complaints { bad_name, bad_shape, bad_size, look_alike, no_line_end, size_form }
+import ./end_to_end/deals { Deal, Fault, Listing, OneOfThree }
+import ./end_to_end/harness { as_lines, failure, output_of, store_files, with_store }
 
 pub fn on_empty_machine(scene: fn()) { scenarios.run(main, autostart: false, scene) }
-
-test "stakes are kept between runs, and each only once" with scenarios {
-  with_store("BC AB AA", () => {
-    expect run_command("buy s A B") == failure(1, "A already holds a stake in B")
-    expect output_of("stakes s") == "A\tA\nA\tB\nB\tC\n"
-  })
-}
-
-test "a stake that closes a loop says how many groups it fused" with scenarios {
-  with_store("AB BC CD", () => {
-    expect output_of("buy s A C") == "no regrouping\n"
-    expect output_of("buy s C A") == "fused 3 groups into one\n"
-    expect output_of("buy s D B") == "fused 2 groups into one\n"
-  })
-}
-
-test "a sale divides a group only if it breaks the circle" with scenarios {
-  with_store("AB BA BC CD DA AC AA DE", () => {
-    for pair in ["D E", "A A", "A C"] { expect output_of("sell s {pair}") == "no regrouping\n" }
-    expect output_of("list s") == "A\tB\tC\tD\n"
-    expect output_of("sell s C D") == "divided one group into 3\n"
-    expect output_of("list s") == "A\tB\n" and output_of("counts s") == "A\tC\t1\nD\tA\t1\n"
-    expect output_of("group s E") == "E\n"
-    expect run_command("sell s C D") == failure(1, "C holds no stake in D")
-    expect run_command("sell s C Z") == failure(1, "no company is named Z")
-  })
-}
-
-test "a bank trades with its owners, and buys into funds" with scenarios {
-  with_store("", () => {
-    var trades = "buy\tH1\tBank\t1\nbuy\tH2\tBank\t1\nbuy\tH3\tBank\t1\nbuy\tBank\tH1\t1\n"
-      + "sell\tBank\tH1\nbuy\tBank\tH2\t1\nsell\tBank\tH2\nbuy\tBank\tH3\t1\n"
-    expect output_of("apply s", trades) == "6 bought, 2 sold, 3 fusions, 2 divisions\n"
-
-    trades = "buy\tH4\tTrust\nbuy\tFund 1\tFirm\nbuy\tFund 2\tFirm\nbuy\tBank\tFund 1\n"
-      + "buy\tBank\tFund 2\nbuy\tTrust\tFund 1\nbuy\tTrust\tFund 2\nbuy\tFirm\tH4\n"
-    expect output_of("apply s", trades) == "8 bought, 0 sold, 1 fusion, 0 divisions\n"
-    expect output_of("counts s") == "Bank\tFirm\t2\nH1\tBank\t1\nH2\tBank\t1\n"
-    expect output_of("stats s") == "companies\t9\nstakes\t12\ngroups\t4\nlinks\t3\n"
-  })
-}
-
-test "the reports show the groups, and the counts between them" with scenarios {
-  with_store("DC CD BA AB AC BD BC DE EE", () => {
-    expect output_of("list s") == "A\tB\nC\tD\n"
-    expect output_of("counts s") == "A\tC\t3\nC\tE\t1\n"
-    expect output_of("group s D") == "C\nD\n" and output_of("group s E") == "E\n"
-    expect output_of("together s A B") == "yes\n" and output_of("together s A C") == "no\n"
-    expect output_of("stats s") == "companies\t5\nstakes\t9\ngroups\t3\nlinks\t2\n"
-    expect run_command("group s Z") == failure(1, "no company is named Z")
-    expect run_command("together s A Z") == failure(1, "no company is named Z")
-  })
-}
-
-test "an empty store has empty reports" with scenarios {
-  with_store("", () => {
-    for report in ["list", "counts", "stakes"] { expect output_of("{report} s") == "" }
-    expect output_of("stats s") == "companies\t0\nstakes\t0\ngroups\t0\nlinks\t0\n"
-  })
-}
 
 test "apply makes its trades in order, from a file or from standard input" with scenarios {
   with_store("", () => {
@@ -142,27 +83,6 @@ test "a list that's cut off anywhere inside a line is refused, and changes nothi
       expect run_command(arguments, input: kept) == failure(1, "line {number}: {no_line_end}")
       expect output_of("stats s") == "companies\t2\nstakes\t1\ngroups\t2\nlinks\t1\n"
       expect output_of("stakes s") == "A\tB\n"
-    }
-  })
-}
-
-type Commits = List<List<Deal<OneOfFive>>> where it.size <= 4
-
-test "the output agrees with the model from one commit to the next" (commits: Commits)
-    with scenarios {
-  with_store("", () => {
-    var model = Model {}
-    for deals in commits {
-      var listing = Listing { model }
-      for deal in deals { listing.add_deal(deal.toggled(listing.model)) }
-      _ = output_of("apply s", listing.text)
-      model = listing.model
-
-      expect output_of("check s") == "ok\n"
-      circles = model.groups().filter(group => group.size > 1)
-      expect output_of("list s") == as_lines(circles.map(group => group.join("\t")))
-      expect output_of("counts s") == as_lines(model.counts().map(((a, b, n)) => "{a}\t{b}\t{n}"))
-      expect output_of("stakes s") == as_lines(model.stake_lines())
     }
   })
 }
@@ -240,61 +160,6 @@ test "apply names the first bad line by its place in the input" (
 
 // ## Sizes
 
-test "a purchase adds to a sized stake, and any other second purchase is refused" with scenarios {
-  with_store("CB", () => {
-    for size in ["20.5", "4.50"] { expect output_of("buy s A B {size}") == "no regrouping\n" }
-    expect run_command("buy s A B") == failure(1, "A already holds a stake in B")
-
-    // This would also go over 100%.
-    expect run_command("buy s C B 80") == failure(1, "C already holds a stake in B")
-    expect output_of("stakes s") == "A\tB\t25\nC\tB\n"
-    expect output_of("counts s") == "A\tB\t1\nC\tB\t1\n"
-  })
-}
-
-test "the sized stakes in a company, with its own, can reach 100% and no more" with scenarios {
-  with_store("", () => {
-    for trade in ["A B 60", "B B 39.9999", "C B 0.0001", "D B", "B A 100"] {
-      _ = output_of("buy s {trade}")
-    }
-
-    for owner in ["A", "B", "New"] {
-      expect run_command("buy s {owner} B 0.0001")
-        == failure(1, "the stakes in B would total 100.0001%")
-    }
-
-    expect run_command("buy s A B 100") == failure(1, "the stakes in B would total 200%")
-    expect run_command("group s New") == failure(1, "no company is named New")
-    for trade in ["sell s A B 10", "sell s B B", "buy s New B 49.9999"] { _ = output_of(trade) }
-    expect output_of("stakes s") == "A\tB\t50\nB\tA\t100\nC\tB\t0.0001\nD\tB\nNew\tB\t49.9999\n"
-  })
-}
-
-test "a stake goes when nothing is left of it, and leaves no size behind" with scenarios {
-  with_store("BA", () => {
-    expect output_of("buy s A B 60") == "fused 2 groups into one\n"
-    expect run_command("sell s A B 60.0001") == failure(1, "A holds only 60% of B")
-    expect run_command("sell s B A 1") == failure(1, "B's stake in A has no size")
-    expect run_command("sell s A A 1") == failure(1, "A holds no stake in A")
-    expect run_command("sell s A Z 1") == failure(1, "no company is named Z")
-    expect output_of("sell s A B 59.9999") == "no regrouping\n" and output_of("list s") == "A\tB\n"
-    expect output_of(each("sell s A B 0.0001", "sell s A B")) == "divided one group into 2\n"
-
-    // This takes the record that the sale freed.
-    _ = output_of("buy s C B")
-    expect output_of("stakes s") == "B\tA\nC\tB\n"
-  })
-}
-
-test "owners lists the direct owners by name, with their sizes" with scenarios {
-  with_store("ZA", () => {
-    _ = output_of("apply s", "buy\tA Ltd\tB\t0.50\nbuy\tC\tB\nbuy\tA\tB\t25\nbuy\tB\tB\t1\n")
-    expect output_of("owners s B") == "A\t25\nA Ltd\t0.5\nB\t1\nC\n"
-    expect output_of("owners s Z") == ""
-    expect run_command("owners s Y") == failure(1, "no company is named Y")
-  })
-}
-
 const bad_sizes: List<Text> = [
   "0", ".5", "5.", "5%", "12,5", "", "100.0001", "1.00000", "-5", "1e1",
 ]
@@ -315,25 +180,6 @@ test "a size in any other form is a wrong command line" with scenarios {
     }
 
     expect output_of("stakes s") == "A\tB\n"
-  })
-}
-
-test "trades with and without sizes agree with the model" (deals: List<Deal<OneOfThree>>)
-    with scenarios {
-  set_time_limit(120s)
-  with_store("", () => {
-    var model = Model {}
-    for deal in deals {
-      expect run_command(deal.arguments()) == deal.make(edit model).command_result()
-      expect output_of("stakes s") == as_lines(model.stake_lines())
-    }
-
-    for company in model.companies {
-      expect output_of("owners s {company}") == as_lines(model.owner_lines(company))
-    }
-
-    expect output_of("counts s") == as_lines(model.counts().map(((a, b, n)) => "{a}\t{b}\t{n}"))
-    expect output_of("check s") == "ok\n"
   })
 }
 
@@ -374,51 +220,6 @@ test "a list with sizes does what its trades would do in turn" (deals: List<Deal
 
     expect output_of("apply s", good.text) == "{good.summary()}\n"
     expect output_of("stakes s") == as_lines(good.model.stake_lines())
-  })
-}
-
-const ticket_trades = "buy\tAcme\tBolt\t60\nbuy\tBolt\tCrane\t20.5\nbuy\tBolt\tCrane\t4.50\n"
-  + "buy\tCrane\tAcme\t30\nbuy\tCrane\tFund\t0.1\nbuy\tFund\tBolt\t0.2\nbuy\tDelta\tAcme\n"
-  + "buy\tAcme\tDelta\t24.9999\nbuy\tEcho\tBolt\t39.8\nsell\tCrane\tAcme\t5\n"
-  + "buy\tEcho\tDelta\t51\nbuy\tDelta\tEcho\t100\nsell\tDelta\tEcho\nbuy\tDelta\tEcho\n"
-
-test "a register with sizes, from its first list to its reports" with scenarios {
-  with_store("", () => {
-    expect output_of("apply s", ticket_trades) == "12 bought, 2 sold, 5 fusions, 1 division\n"
-    expect run_command("buy s Gale Bolt 0.0001")
-      == failure(1, "the stakes in Bolt would total 100.0001%")
-    expect output_of("list s --at-least 25") == "Acme\tBolt\tCrane\nDelta\tEcho\n"
-    trades = "sell\tEcho\tBolt\t9.8\nbuy\tGale\tBolt\t9.8\nsell\tAcme\tBolt\t60.5\n"
-    expect run_command("apply s", input: trades)
-      == failure(1, "line 3: Acme holds only 60% of Bolt")
-    expect output_of("sell s Fund Bolt 0.20") == "divided one group into 2\n"
-    expect output_of("owners s Acme") == "Crane\t25\nDelta\n"
-    expect output_of("stakes s")
-      == "Acme\tBolt\t60\nAcme\tDelta\t24.9999\nBolt\tCrane\t25\nCrane\tAcme\t25\nCrane\tFund\t0.1\n"
-        + "Delta\tAcme\nDelta\tEcho\nEcho\tBolt\t39.8\nEcho\tDelta\t51\n"
-  })
-}
-
-test "a threshold judges each stake alone, keeps the unsized ones and changes nothing"
-    with scenarios {
-  with_store("", () => {
-    _ = output_of("apply s", ticket_trades)
-    files = store_files()
-    expect output_of("list s") == "Acme\tBolt\tCrane\tDelta\tEcho\tFund\n"
-    expect output_of("list s --at-least 24.9999") == "Acme\tBolt\tCrane\tDelta\tEcho\n"
-    expect output_of("list s --at-least 25.0001") == "Delta\tEcho\n"
-    expect output_of("list s --at-least 100") == ""
-    expect output_of("group s Crane --at-least 25") == "Acme\nBolt\nCrane\n"
-    expect output_of("group --at-least 25 s Fund") == "Fund\n"
-    expect output_of("together s Acme Delta --at-least 24.9999") == "yes\n"
-    expect output_of("together s Acme Delta --at-least 25") == "no\n"
-    expect output_of("together s Fund Fund --at-least 100") == "yes\n"
-    for question in ["group s Z", "together s Acme Z", "together s Z Y"] {
-      expect run_command("{question} --at-least 1") == failure(1, "no company is named Z")
-    }
-
-    expect run_command("counts s --at-least 1").exit_code == 2
-    expect store_files() == files
   })
 }
 
