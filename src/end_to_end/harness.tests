@@ -26,3 +26,12 @@ pub fn with_store(pairs: Str, scene: fn()) {
 pub fn store_files(store: Str = "s") -> List<List<u8>?> {
   ["journal", "pages", "seal"].map(name => read_file_bytes("{store}/{name}"))
 }
+
+// For a store with just the stake AB.
+pub fn expect_line_refused(line: [u8], problem: Str) {
+  // With a cache of one page, the good lines have reached the disk when the bad one is read.
+  input = concat(["buy\tB\tA\nbuy\tB\tC\n", line, "\n"])
+  expect run_command("--cache-pages 1 apply s", input: input) == failure(1, "line 3: {problem}")
+  expect output_of("stats s") == "companies\t2\nstakes\t1\ngroups\t2\nlinks\t1\n"
+  expect output_of("counts s") == "A\tB\t1\n"
+}
