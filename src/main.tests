@@ -4,12 +4,9 @@ import io
 import sim
 import server/scenarios {
   CommandResult, check_all_or_nothing, check_concurrent, main_host, power_loss, read_file_bytes,
-  remove_file, run_command, start_command, write_file,
+  remove_file, run_command, write_file,
 }
-import ./end_to_end/complaints { bad_name, bad_size, look_alike, size_form }
-import ./end_to_end/harness {
-  as_lines, expect_line_refused, failure, output_of, store_files, with_store,
-}
+import ./end_to_end/harness { as_lines, failure, output_of, store_files, with_store }
 
 pub fn on_empty_machine(scene: fn()) { scenarios.run(main, autostart: false, scene) }
 
@@ -17,181 +14,6 @@ test "apply's summary prints each of its numbers in its place" (numbers: [Size; 
   [bought, sold, fusions, divisions] = numbers
   printed = summarize(Summary { bought, sold, fusions, divisions }).replace(",", "")
   expect printed.words().filter_map(word => word.to_int()) == [bought, sold, fusions, divisions]
-}
-
-// ## Sizes
-
-const bad_sizes: List<Text> = [
-  "0", ".5", "5.", "5%", "12,5", "", "100.0001", "1.00000", "-5", "1e1",
-]
-
-test "a size in any other form is a wrong command line" with scenarios {
-  with_store("AB", () => {
-    for size in bad_sizes {
-      for command in [
-        "buy s B A",
-        "sell s A B",
-        "list s --at-least",
-        "group s A --at-least",
-        "together s A B --at-least",
-      ] {
-        outcome = run_command("{command} '{size}'")
-        expect outcome.exit_code == 2 and outcome.stderr.contains(size_form)
-      }
-    }
-
-    expect output_of("stakes s") == "A\tB\n"
-  })
-}
-
-test "a size in any other form is a bad line" with scenarios {
-  with_store("AB", () => {
-    for size in bad_sizes + ["D"] {
-      for trade in ["buy\tA\tC", "sell\tA\tB"] { expect_line_refused("{trade}\t{size}", bad_size) }
-    }
-  })
-}
-
-// ## Names that look alike
-
-test "a name that could pass for another can't hide a circle" with scenarios {
-  with_store("", () => {
-    trades = as_lines([
-      "buy\tCaf\u{e9}\tBolt",
-      "buy\tBolt\tCafe\u{301}",
-      "buy\tBolt\tCaf\u{e9}\u{200b}",
-      "buy\tCrane\u{a0}Ltd\tBolt\t0",
-      "buy\t\u{feff}Bolt\tCaf\u{e9}",
-      "buy\tBo\u{2060}lt\tCaf\u{e9} ",
-      "sell\tBolt\tCafe\u{301}",
-      "buy\tBolt\tCaf\u{e9}\t10",
-      "buy\tMi\u{200c}nu\tBolt",
-    ])
-
-    expect output_of("apply s --skip-bad", trades) == as_lines([
-      "line 2: {look_alike}",
-      "line 3: {look_alike}",
-      "line 4: {look_alike}",
-      "line 5: {look_alike}",
-      "line 6: {bad_name}",
-      "line 7: no company is named Cafe\u{301}",
-      "3 bought, 0 sold, 1 fusion, 0 divisions, 6 skipped",
-    ])
-
-    outcome = run_command("buy s Bolt Ac\u{ad}me")
-    expect outcome.exit_code == 2 and outcome.stdout == "" and outcome.stderr.contains("NFC")
-    expect run_command("apply s", input: "buy\tBolt\tDelta\nbuy\tDelta\tBo\u{2060}lt\t5\n")
-      == failure(1, "line 2: {look_alike}")
-    expect output_of("stakes s") == "Bolt\tCaf\u{e9}\t10\nCaf\u{e9}\tBolt\nMi\u{200c}nu\tBolt\n"
-  })
-}
-
-const look_alikes: List<Text> = ["Cafe\u{301}", "P\u{a0}Q", "V\u{200b}"]
-
-test "a purchase is refused with a look-alike on either side" with scenarios {
-  with_store("AB", () => {
-    files = store_files()
-    for name in look_alikes + ["Ac\u{ad}me", "\u{2060}", "\u{feff}A", "A\u{a0}"] {
-      for (owner, company) in [(name, "A"), ("A", name)] {
-        outcome = run_command("buy s '{owner}' '{company}'")
-        expect outcome.exit_code == 2 and outcome.stderr.contains("NFC")
-
-        // At the end of a name, a no-break space is a space like any other.
-        problem = if name == "A\u{a0}" { bad_name } else { look_alike }
-        expect run_command("apply s", input: "buy\t{owner}\t{company}\t0\n")
-          == failure(1, "line 1: {problem}")
-      }
-    }
-
-    expect store_files() == files
-  })
-}
-
-// ## Stores and command lines
-
-// Earlier versions made these stores. Don't make them again to get a test to pass, since a change
-// to the layout or to a hash function would misread real stores too.
-
-// It has no sizes, and no copy of its seal.
-const first_version_store = embed "golden/first_version/"
-
-// U holds 10% of each look-alike, which holds an unsized stake in U.
-const look_alike_store = embed "golden/look_alikes/"
-
-fn with_old_store(files: [(Str, [u8])], scene: fn()) {
-  on_empty_machine(() => {
-    for (name, bytes) in files { write_file("s/{name}", bytes) }
-    scene()
-  })
-}
-
-test "a store from the first version can still be read and changed" with scenarios {
-  with_old_store(first_version_store, () => {
-    expect output_of("check s") == "ok\n" and output_of("list s") == "Acme Ltd\tBolt\n"
-    expect output_of("counts s") == "Acme Ltd\tCrane\t2\nCrane\tDelta\t1\n"
-    expect output_of("buy s Delta Bolt") == "fused 3 groups into one\n"
-    expect output_of("check s") == "ok\n"
-  })
-}
-
-test "the stakes in a store from before sizes are unsized" with scenarios {
-  with_old_store(first_version_store, () => {
-    expect run_command("sell s Crane Delta 1") == failure(1, "Crane's stake in Delta has no size")
-    _ = output_of("buy s Echo Delta 100")
-    expect output_of("stakes s").ends_with("Crane\tDelta\nEcho\tDelta\t100\n")
-    expect output_of("check s") == "ok\n"
-  })
-}
-
-test "a stake that's recorded under a look-alike can be found and sold, but not added to"
-    with scenarios {
-  name = each(look_alikes)
-  with_old_store(look_alike_store, () => {
-    expect output_of("check s") == "ok\n" and output_of("owners s '{name}'") == "U\t10\n"
-    expect output_of("together s U '{name}'") == "yes\n"
-    expect run_command("buy s U '{name}' 1").exit_code == 2
-    expect output_of(
-      "apply s --skip-bad",
-      "buy\tU\t{name}\t1\nsell\t{name}\tU\nsell\tU\t{name}\t4\n",
-    ) == "line 1: {look_alike}\n0 bought, 2 sold, 0 fusions, 1 division, 1 skipped\n"
-    expect output_of("sell s U '{name}' 6") == "no regrouping\n"
-    expect output_of("group s '{name}'") == "{name}\n" and output_of("owners s '{name}'") == ""
-  })
-}
-
-test "only init makes a store, and never over another" with scenarios {
-  with_store("AB", () => {
-    expect run_command("init s") == failure(1, "that folder already has a store")
-    expect run_command("buy t A B") == failure(2, "there's no store there, and init makes one")
-    expect output_of("stakes s") == "A\tB\n"
-  })
-}
-
-test "a store's folder can be spelled in any usual way" with scenarios {
-  folder = each("s", "s/", "s/.", "s/./", "./s", "s//", "s/./.")
-  on_empty_machine(() => {
-    _ = output_of("init {folder}")
-    _ = output_of("buy {folder} A B")
-    expect output_of("stakes {folder}") == "A\tB\n" and output_of("stakes s") == "A\tB\n"
-  })
-}
-
-test "a wrong command line is refused" with scenarios {
-  with_store("", () => {
-    for arguments in ["", "buy s A", "buy s 'A ' B", "buy s '' B", "--cache-pages 0 stakes s"] {
-      expect run_command(arguments).exit_code == 2
-    }
-
-    expect output_of("stakes s") == "" and output_of("--help").contains("usage")
-  })
-}
-
-test "output that nobody reads has its own exit code" with scenarios {
-  with_store("AB", () => {
-    process = start_command("stakes s")
-    process.close_output()
-    expect process.wait_for_exit(1m) == 5
-  })
 }
 
 // ## Crashes, failing disks and other runs

@@ -35,3 +35,6 @@ pub fn expect_line_refused(line: [u8], problem: Str) {
   expect output_of("stats s") == "companies\t2\nstakes\t1\ngroups\t2\nlinks\t1\n"
   expect output_of("counts s") == "A\tB\t1\n"
 }
+
+// Names that a purchase refuses, and that golden/look_alikes has.
+pub const look_alikes: List<Text> = ["Cafe\u{301}", "P\u{a0}Q", "V\u{200b}"]
