@@ -38,3 +38,6 @@ pub fn expect_line_refused(line: [u8], problem: Str) {
 
 // Names that a purchase refuses, and that golden/look_alikes has.
 pub const look_alikes: List<Text> = ["Cafe\u{301}", "P\u{a0}Q", "V\u{200b}"]
+
+// Between them, these show the state of a store.
+pub const state_reports: List<Text> = ["check s", "stakes s", "list s", "counts s"]
