@@ -3,8 +3,12 @@
 // We search the graph of groups from both ends of the stake, and only until the searches pass each
 // other in the order (Haeupler et al., "Incremental cycle detection, topological ordering, and
 // strong component maintenance"). They take one link each in turn, so neither pays for a huge group
-// that the other doesn't reach. Where the groups then go is up to us, within limits, and decides
-// how often later stakes need a search.
+// that the other doesn't reach.
+//
+// The stake leads from the group `source` to the group `target`, which is the earlier of the two.
+// The search `down` goes forward from the target, through holdings, to later groups. The search
+// `up` goes backward from the source, through owners, to earlier ones. Then one group is chosen as
+// the pivot, and the groups that they met on the wrong side of it move to its place.
 part proofs/loop_search
 
 import ./books { Books, LinkCursor }
@@ -12,6 +16,8 @@ import ./layout { GroupId }
 import ./ledger { Ledger, is_before }
 import ./routes { Stake, holds, leads_to }
 import ./storage/pager { Pager }
+
+// ## Searching
 
 // The position of a group that a search has met, and the next of its links to follow.
 data Lead { position: Int, link: LinkCursor }
@@ -100,71 +106,34 @@ fn Search.follow_one_link(edit self, edit books: Books, edit pager: Pager) {
   if next is some(link) { push_lead(edit @leads, @is_forward, Lead { ..lead, link }) }
 }
 
-// A search is long once each side has followed this many links. A short one is cheap to repeat, so
-// its groups move no further than they must, and stay near those that they trade with.
-const long_search = 4
+// ## Choosing the pivot
 
-// Picks a pivot well beyond the stake's other end, which is at `goal`. A bank that only just passed
-// one fund would have to search its owners again at the next. It goes as far as it can by moving at
-// most twice the groups that have to move, so a bank that keeps gathering owners moves seldom.
-fn Search.overshoot(edit self, edit books: Books, edit pager: Pager, goal: Int) -> GroupId {
-  proved require if books.agrees { @is_valid(books.ledger) }
-  claim books.has_only_read(old books)
-  claim if succeeds and books.agrees {
-    @is_valid(books.ledger) and @has_gone_on_from(old self) and books.ledger.positions.has(result)
-  }
-
-  spare = @met.count((_, position) => @distance_past(goal, position) <= 0)
-  for _ in 0..spare {
-    if @leads.peek() is none { break }
-    @follow_one_link(edit books, edit pager)
-  }
-
-  var beyond = @met.map((group, position) => (@distance_past(goal, position), group))
-  beyond.retain(((distance, _)) => distance > 0)
-  beyond.sort_by_int(((distance, _)) => distance)
-  beyond.get(spare)?.1 else books.end_of_order(edit pager, is_last: @is_forward)
-}
-
-fn Search.distance_past(self, goal: Int, position: Int) -> Int {
-  if @is_forward { position - goal } else { goal - position }
-}
-
-// Returns the group, with its position, where those that move will go. Any will do, if neither
-// search has a lead short of it.
-fn choose_pivot(
+// Returns the pivot, with its position. It's the group that's aimed at, or else the nearest to that
+// which keeps the order right. Only a group whose links have all been followed can move, so the
+// pivot can't be later than a lead of `down`, or earlier than a lead of `up`.
+fn pivot_near(
   edit books: Books,
   edit pager: Pager,
-  edit down: Search,
-  edit up: Search,
+  aim: GroupId,
+  down: Search,
+  up: Search,
 ) -> (GroupId, Int) {
   spec ledger = old books.ledger
   proved require down.is_forward, not up.is_forward
   proved require if books.agrees {
-    down.is_valid(ledger) and up.is_valid(ledger) and have_passed(down, up)
+    down.is_valid(ledger)
+      and up.is_valid(ledger)
+      and have_passed(down, up)
+      and ledger.positions.has(aim)
   }
 
   claim books.has_only_read(old books)
   claim if succeeds and books.agrees {
-    down.is_valid(ledger)
-      and up.is_valid(ledger)
-      and ledger.positions.get(result.0) == result.1
+    ledger.positions.get(result.0) == result.1
       and down.has_come_to(result.1)
       and up.has_come_to(result.1)
   }
 
-  // After a long search, the side that has more room goes further than it must.
-  (source_position, target_position) = (up.met[up.start], down.met[down.start])
-  aim = if down.followed.size < long_search {
-    up.start
-  } else if down.leads.peek() is some(lead)
-      and (lead.position <= source_position or up.leads.peek() is none) {
-    up.overshoot(edit books, edit pager, target_position)
-  } else {
-    down.overshoot(edit books, edit pager, source_position)
-  }
-
-  prove if books.agrees { have_passed(down, up) }
   aim_position = books.position(edit pager, aim)
   proof if books.agrees {
     first_lead_is_nearest(down, ledger)
@@ -177,6 +146,80 @@ fn choose_pivot(
     else => (aim, aim_position)
   }
 }
+
+// A search is long once each side has followed this many links.
+const long_search = 4
+
+// Returns the group that would make the best pivot. This is only for speed, and any group would do.
+// A short search is cheap to repeat, so its groups move no further than they must, and stay near
+// those that they trade with. After a long one, one side's groups go further, to spare later
+// searches.
+fn choose_aim(edit books: Books, edit pager: Pager, edit down: Search, edit up: Search) -> GroupId {
+  spec ledger = old books.ledger
+  proved require down.is_forward, not up.is_forward
+  proved require if books.agrees {
+    down.is_valid(ledger) and up.is_valid(ledger) and have_passed(down, up)
+  }
+
+  claim books.has_only_read(old books)
+  claim if succeeds and books.agrees {
+    down.is_valid(ledger)
+      and up.is_valid(ledger)
+      and have_passed(down, up)
+      and ledger.positions.has(result)
+  }
+
+  if down.followed.size < long_search { return up.start }
+  if has_room_after_source(down, up) {
+    down.overshoot(edit books, edit pager, goal: up.start_position())
+  } else {
+    up.overshoot(edit books, edit pager, goal: down.start_position())
+  }
+}
+
+// Whether to look for the pivot after the source, and not before the target. The next lead of
+// `down` limits how late the pivot can be, and the next lead of `up` how early.
+fn has_room_after_source(down: Search, up: Search) -> Bool {
+  match (down.leads.peek(), up.leads.peek()) {
+    // There's no limit on how late it can be.
+    (none, _) => true
+    // There's no limit on how early, so that way has more room.
+    (some(_), none) => false
+    // Both ways have a limit, and the late one leaves room only if it's past the source.
+    (some(lead), some(_)) => lead.position > up.start_position()
+  }
+}
+
+// Picks a group well beyond the stake's other end, which is at `goal`. A bank that only just passed
+// one fund would have to search its owners again at the next. It goes as far as it can by moving at
+// most twice the groups that have to move, so a bank that keeps gathering owners moves seldom.
+fn Search.overshoot(edit self, edit books: Books, edit pager: Pager, goal: Int) -> GroupId {
+  proved require if books.agrees { @is_valid(books.ledger) }
+  claim books.has_only_read(old books)
+  claim if succeeds and books.agrees {
+    @is_valid(books.ledger) and @has_gone_on_from(old self) and books.ledger.positions.has(result)
+  }
+
+  // These groups move in any case. It may follow as many more links, and move as many more groups.
+  must_move_count = @met.count((_, position) => @distance_past(goal, position) <= 0)
+  for _ in 0..must_move_count {
+    if @leads.peek() is none { break }
+    @follow_one_link(edit books, edit pager)
+  }
+
+  var beyond = @met.map((group, position) => (@distance_past(goal, position), group))
+  beyond.retain(((distance, _)) => distance > 0)
+  beyond.sort_by_int(((distance, _)) => distance)
+  beyond.get(must_move_count)?.1 else books.end_of_order(edit pager, is_last: @is_forward)
+}
+
+fn Search.start_position(self) -> Int { @met[@start] }
+
+fn Search.distance_past(self, goal: Int, position: Int) -> Int {
+  if @is_forward { position - goal } else { goal - position }
+}
+
+// ## The groups that move
 
 // The groups that have to move, with their positions. They go where the pivot is now.
 pub data Findings { pivot: GroupId, moving: Map<GroupId, Int>, followed: List<Stake> }
@@ -244,7 +287,8 @@ pub fn search(edit books: Books, edit pager: Pager, source: GroupId, target: Gro
     first_lead_is_nearest(up, ledger)
   }
 
-  (pivot, pivot_position) = choose_pivot(edit books, edit pager, edit down, edit up)
+  aim = choose_aim(edit books, edit pager, edit down, edit up)
+  (pivot, pivot_position) = pivot_near(edit books, edit pager, aim, down, up)
 
   // Every link has been followed out of the groups that `down` met before the pivot, and into those
   // that `up` met after it. So every path from the target to the source has been followed in full.
@@ -273,21 +317,21 @@ fn among(take links: List<Stake>, groups: Map<GroupId, Int>) -> List<Stake> {
   links
 }
 
-// Returns the groups that are on the wrong side of the pivot, and the pivot itself.
+// Returns the pivot, the groups that `down` met before it, and those that `up` met after it.
 fn on_wrong_side(
-  below: Map<GroupId, Int>,
-  above: Map<GroupId, Int>,
+  met_down: Map<GroupId, Int>,
+  met_up: Map<GroupId, Int>,
   pivot: GroupId,
   pivot_position: Int,
 ) -> Map<GroupId, Int> {
-  claim are_on_wrong_side(result, below, above, pivot, pivot_position)
+  claim are_on_wrong_side(result, met_down, met_up, pivot, pivot_position)
 
-  var moving = copy below
+  var moving = copy met_down
   moving.retain((_, position) => position <= pivot_position)
-  for group, position in above {
+  for group, position in met_up {
     invariant every other, at in moving {
-      (below.get(other) == at and at <= pivot_position)
-        or (above.get(other) == at and at >= pivot_position)
+      (met_down.get(other) == at and at <= pivot_position)
+        or (met_up.get(other) == at and at >= pivot_position)
     }
 
     if position >= pivot_position { moving[group] = position }

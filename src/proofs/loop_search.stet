@@ -96,18 +96,18 @@ proof fn finishes_short_of_leads(side: Search, ledger: Ledger, limit: Int) {
 
 spec fn are_on_wrong_side(
   moving: Map<GroupId, Int>,
-  below: Map<GroupId, Int>,
-  above: Map<GroupId, Int>,
+  met_down: Map<GroupId, Int>,
+  met_up: Map<GroupId, Int>,
   pivot: GroupId,
   pivot_position: Int,
 ) -> Bool {
   moving.get(pivot) == pivot_position
-    and (every group, position in below { position > pivot_position or moving.has(group) })
-    and (every group, position in above { position < pivot_position or moving.has(group) })
+    and (every group, position in met_down { position > pivot_position or moving.has(group) })
+    and (every group, position in met_up { position < pivot_position or moving.has(group) })
     and every group, position in moving {
       group == pivot
-        or (below.get(group) == position and position <= pivot_position)
-        or (above.get(group) == position and position >= pivot_position)
+        or (met_down.get(group) == position and position <= pivot_position)
+        or (met_up.get(group) == position and position >= pivot_position)
     }
 }
 
