@@ -5,11 +5,12 @@
 part proofs/fusion
 
 import ./books { Books }
+import ./group_links { Link, as_graph }
 import ./layout { CompanyId, GroupId }
 import ./ledger { Ledger, are_distinct, is_before, is_reordered }
 import ./loop_search { Findings, are_links, goes_against }
 import ./moves { move_company }
-import ./routes { Stake, holds, is_joined, leads_to, reaches }
+import ./routes { Stake, holds, is_joined, reaches }
 import ./storage/pager { Pager }
 import ./weights
 
@@ -52,19 +53,20 @@ fn make_plan(
   plan
 }
 
-fn reached(links: [Stake], start: GroupId, is_forward: Bool) -> Set<Size> {
+fn reached(links: [Link], start: GroupId, is_forward: Bool) -> Set<GroupId> {
   claim result.has(start) and is_closed(result, links, is_forward)
-  claim every group in result { is_joined(links, start, group, is_forward) }
+  claim every group in result { is_joined(as_graph(links), start, group, is_forward) }
 
   // Often just one end of the stake moves, and then the other has no links to go through.
-  proof routes.reaches_itself(links, start)
-  if not links.any(link => link.ends(is_forward).0 == start) { return Set.of([Size(start)]) }
+  proof routes.reaches_itself(as_graph(links), start)
+  if not links.any(link => link.ends(is_forward).0 == start) { return Set.of([start]) }
 
+  proof group_links.links_are_in_graph(links)
   targets = targets_of(links, is_forward)
-  var met = Set<Size>(), waiting: List<Size> = [start]
+  var met = Set<GroupId>(), waiting: List<GroupId> = [start]
   while waiting.pop() is some(near) {
-    invariant every group in met { is_joined(links, start, group, is_forward) }
-    invariant every group in waiting { is_joined(links, start, group, is_forward) }
+    invariant every group in met { is_joined(as_graph(links), start, group, is_forward) }
+    invariant every group in waiting { is_joined(as_graph(links), start, group, is_forward) }
     invariant met.has(start) or waiting.has(start)
     invariant every link in links {
       if met.has(link.ends(is_forward).0) {
@@ -75,8 +77,8 @@ fn reached(links: [Stake], start: GroupId, is_forward: Bool) -> Set<Size> {
     if met.has(near) { continue }
     met.add(near)
     next = targets.get(near) else continue
-    prove every far in next { is_joined(links, start, far, is_forward) } by {
-      routes.joins_through(links, start, near, far, is_forward)
+    prove every far in next { is_joined(as_graph(links), start, far, is_forward) } by {
+      routes.joins_through(as_graph(links), start, near, far, is_forward)
     }
 
     waiting.extend(next)
@@ -85,16 +87,16 @@ fn reached(links: [Stake], start: GroupId, is_forward: Bool) -> Set<Size> {
   met
 }
 
-fn targets_of(links: [Stake], is_forward: Bool) -> Map<Size, List<Size>> {
+fn targets_of(links: [Link], is_forward: Bool) -> Map<GroupId, List<GroupId>> {
   claim every near, targets in result {
-    every far in targets { leads_to(links, near, far, is_forward) }
+    every far in targets { links.has(Link.between(near, far, is_forward)) }
   }
 
   claim every link in links {
     result.get(link.ends(is_forward).0) is some(targets) and targets.has(link.ends(is_forward).1)
   }
 
-  var targets = Map<Size, List<Size>>()
+  var targets = Map<GroupId, List<GroupId>>()
   for link in links {
     (near, far) = link.ends(is_forward)
     targets.get_or_insert(near, []).push(far)

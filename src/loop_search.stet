@@ -12,9 +12,9 @@
 part proofs/loop_search
 
 import ./books { Books, LinkCursor }
+import ./group_links { Link }
 import ./layout { GroupId }
 import ./ledger { Ledger, is_before }
-import ./routes { Stake, holds, leads_to }
 import ./storage/pager { Pager }
 
 // ## Searching
@@ -27,7 +27,7 @@ type Search {
   is_forward: Bool,
   met: Map<GroupId, Int> = Map(),  // with each one's position
   leads: Heap<Lead> = Heap(),
-  followed: List<Stake> = [],  // each link, as a stake of one group in another
+  followed: List<Link> = [],
 }
 
 // A forward search goes on from its earliest lead, and a backward one from its latest.
@@ -87,13 +87,7 @@ fn Search.follow_one_link(edit self, edit books: Books, edit pager: Pager) {
   near = lead.link.group
 
   (far, next) = books.follow_link(edit pager, lead.link)
-  @followed.push(
-    if @is_forward {
-      Stake { owner: near, company: far }
-    } else {
-      Stake { owner: far, company: near }
-    }
-  )
+  @followed.push(Link.between(near, far, @is_forward))
   prove if books.agrees {
     every group, _ in @met { group == near or @covers(books.ledger, group) }
   }
@@ -104,6 +98,8 @@ fn Search.follow_one_link(edit self, edit books: Books, edit pager: Pager) {
   }
 
   if next is some(link) { push_lead(edit @leads, @is_forward, Lead { ..lead, link }) }
+  prove if books.agrees { @is_sound(books.ledger) }
+  prove if books.agrees { @covers(books.ledger, near) }
 }
 
 // ## Choosing the pivot
@@ -222,7 +218,7 @@ fn Search.distance_past(self, goal: Int, position: Int) -> Int {
 // ## The groups that move
 
 // The groups that have to move, with their positions. They go where the pivot is now.
-pub data Findings { pivot: GroupId, moving: Map<GroupId, Int>, followed: List<Stake> }
+pub data Findings { pivot: GroupId, moving: Map<GroupId, Int>, followed: List<Link> }
 
 // Whether a link from `source` to `target` is the only one that goes against the order.
 pub spec fn goes_against(ledger: Ledger, source: GroupId, target: GroupId) -> Bool {
@@ -235,10 +231,8 @@ pub spec fn goes_against(ledger: Ledger, source: GroupId, target: GroupId) -> Bo
   }
 }
 
-pub spec fn are_links(ledger: Ledger, links: [Stake]) -> Bool {
-  every link in links {
-    u32.of(link.owner) is some(a) and u32.of(link.company) is some(b) and ledger.count(a, b) > 0
-  }
+pub spec fn are_links(ledger: Ledger, links: [Link]) -> Bool {
+  every link in links { ledger.count(link.source, link.target) > 0 }
 }
 
 // Every other link between two moving groups has been followed, and one between a moving group and
@@ -253,7 +247,7 @@ pub spec fn Findings.are_complete(self, ledger: Ledger, source: GroupId, target:
       every b: GroupId {
         if ledger.count(a, b) > 0 and is_before(ledger.positions, a, b) {
           if @moving.has(a) and @moving.has(b) {
-            holds(@followed, a, b)
+            @followed.has(Link { source: a, target: b })
           } else if @moving.has(a) {
             is_before(ledger.positions, @pivot, b)
           } else {
@@ -310,10 +304,10 @@ pub fn search(edit books: Books, edit pager: Pager, source: GroupId, target: Gro
 }
 
 // Only the links among the groups that move matter to their new order.
-fn among(take links: List<Stake>, groups: Map<GroupId, Int>) -> List<Stake> {
+fn among(take links: List<Link>, groups: Map<GroupId, Int>) -> List<Link> {
   claim are_among(result, old links, groups)
 
-  links.retain(link => groups.has(u32(link.owner)) and groups.has(u32(link.company)))
+  links.retain(link => groups.has(link.source) and groups.has(link.target))
   links
 }
 

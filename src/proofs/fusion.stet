@@ -40,24 +40,24 @@ proof fn reach_crosses_link(was: Ledger, from: Int, source: GroupId, target: Gro
 
 proof fn reach_crosses_links(
   ledger: Ledger,
-  links: [Stake],
+  links: [Link],
   from: Int,
   source: GroupId,
   target: GroupId,
 ) {
   require ledger.is_whole(), ledger.has_right_counts(), ledger.are_joined()
   require are_links(ledger, links),
-    reaches(links, source, target),
+    reaches(as_graph(links), source, target),
     reaches_group(ledger, from, source)
   claim reaches_group(ledger, from, target)
 
   prove every link in links {
-    if reaches_group(ledger, from, link.owner) { reaches_group(ledger, from, link.company) }
+    if reaches_group(ledger, from, link.source) { reaches_group(ledger, from, link.target) }
   } by {
-    reach_crosses_link(ledger, from, u32(link.owner), u32(link.company))
+    reach_crosses_link(ledger, from, link.source, link.target)
   }
 
-  routes.carries_along(links, source, target, group => reaches_group(ledger, from, group))
+  routes.carries_along(as_graph(links), source, target, group => reaches_group(ledger, from, group))
 }
 
 spec fn is_one_circle(ledger: Ledger, parts: [GroupId]) -> Bool {
@@ -70,14 +70,14 @@ spec fn is_one_circle(ledger: Ledger, parts: [GroupId]) -> Bool {
 
 proof fn loop_is_joined(
   ledger: Ledger,
-  links: [Stake],
+  links: [Link],
   on_loop: [GroupId],
   source: GroupId,
   target: GroupId,
 ) {
   require has_new_link(ledger, source, target), are_links(ledger, links)
   require every group in on_loop {
-    reaches(links, target, group) and reaches(links, group, source)
+    reaches(as_graph(links), target, group) and reaches(as_graph(links), group, source)
   }
 
   claim is_one_circle(ledger, on_loop)
@@ -95,7 +95,7 @@ proof fn loop_is_joined(
 
 // ## The new order agrees with every link
 
-spec fn is_closed(met: Set<Size>, links: [Stake], is_forward: Bool) -> Bool {
+spec fn is_closed(met: Set<GroupId>, links: [Link], is_forward: Bool) -> Bool {
   every link in links {
     if met.has(link.ends(is_forward).0) { met.has(link.ends(is_forward).1) }
   }
@@ -122,7 +122,12 @@ spec fn Plan.stage(self, group: GroupId) -> Int {
   }
 }
 
-spec fn Plan.sorts_out(self, findings: Findings, is_above: Set<Size>, is_below: Set<Size>) -> Bool {
+spec fn Plan.sorts_out(
+  self,
+  findings: Findings,
+  is_above: Set<GroupId>,
+  is_below: Set<GroupId>,
+) -> Bool {
   @pivot == findings.pivot and every group: GroupId {
     @stage(group)
       == if not findings.moving.has(group) {
@@ -169,8 +174,8 @@ spec fn Plan.is_right(self, ledger: Ledger) -> Bool {
 proof fn plan_keeps_links(
   plan: Plan,
   findings: Findings,
-  is_above: Set<Size>,
-  is_below: Set<Size>,
+  is_above: Set<GroupId>,
+  is_below: Set<GroupId>,
   ledger: Ledger,
   source: GroupId,
   target: GroupId,

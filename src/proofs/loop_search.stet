@@ -15,7 +15,7 @@ spec fn is_short_of(is_forward: Bool, position: Int, limit: Int) -> Bool {
 }
 
 spec fn Search.has_followed(self, near: GroupId, far: GroupId) -> Bool {
-  @met.has(far) and leads_to(@followed, near, far, @is_forward)
+  @met.has(far) and @followed.has(Link.between(near, far, @is_forward))
 }
 
 // All that it has noted is true.
@@ -111,11 +111,9 @@ spec fn are_on_wrong_side(
     }
 }
 
-spec fn are_among(kept: [Stake], links: [Stake], groups: Map<GroupId, Int>) -> Bool {
-  (every link in kept { links.has(link) }) and every a, _ in groups {
-    every b, _ in groups {
-      if holds(links, a, b) { holds(kept, a, b) }
-    }
+spec fn are_among(kept: [Link], links: [Link], groups: Map<GroupId, Int>) -> Bool {
+  (every link in kept { links.has(link) }) and every link in links {
+    if groups.has(link.source) and groups.has(link.target) { kept.has(link) }
   }
 }
 
