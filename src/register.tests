@@ -2,14 +2,10 @@ import random
 import system { FakeDisk }
 import ./audit
 import ./model { Model }
-import ./storage/pager
+import ./page_reads { page_reads, store_with }
+import ./storage/scratch { in_new_store }
 
 with Fs, Disk, FileInfo, FileControl = FakeDisk.new()
-
-fn in_new_register(work: fn(edit Pager)) {
-  pager.create("store")
-  pager.change("store", 16, work)
-}
 
 fn member_names(edit pages: Pager, group: layout.GroupId) -> List<Text> {
   groups.members_of(edit pages, group).map(member => names.name_of(edit pages, member)).sorted()
@@ -75,7 +71,7 @@ fn trade(edit pages: Pager, edit model: Model, from: Int, to: Int) {
 }
 
 test "a refused purchase leaves no new company behind, even if the change goes on" {
-  in_new_register((edit pages) => {
+  in_new_store(cache_size: 16, (edit pages) => {
     var books = Books(), model = Model {}
     _ = buy(edit books, edit pages, "A", "B", Percent { points: 60 })
     model.buy("A", "B")
@@ -91,7 +87,7 @@ type Company = Int where 0 <= it < 6
 
 test "a few companies agree with the model" (trades: List<(Company, Company)>) {
   set_time_limit(120s)
-  in_new_register((edit pages) => {
+  in_new_store(cache_size: 16, (edit pages) => {
     var model = Model {}
     for (from, to) in trades { trade(edit pages, edit model, from, to) }
   })
@@ -100,7 +96,7 @@ test "a few companies agree with the model" (trades: List<(Company, Company)>) {
 // Stakes mostly point one way, so that there are many groups to reorder before loops fuse them.
 test "a larger register agrees with the model" (seed: u64) {
   set_time_limit(120s)
-  in_new_register((edit pages) => {
+  in_new_store(cache_size: 16, (edit pages) => {
     var model = Model {}, rng = random.new(seed)
     for _ in 0..60 {
       (a, b) = (rng.below(16), rng.below(16))
@@ -120,34 +116,8 @@ test "a larger register agrees with the model" (seed: u64) {
   })
 }
 
-// Breaks a circle of two that has a chain of owners above it and a chain of holdings below.
-fn page_reads_of_sale(chain_length: Int) -> Int {
-  store: Path = "chains-{chain_length}"
-  pager.create(store)
-  var books = Books()
-  pager.change(store, 100, (edit pages) => {
-    _ = buy(edit books, edit pages, "up0", "down0")
-    _ = buy(edit books, edit pages, "down0", "up0")
-    for at in 0..chain_length {
-      _ = buy(edit books, edit pages, "up{at + 1}", "up{at}")
-      _ = buy(edit books, edit pages, "down{at}", "down{at + 1}")
-    }
-  })
-
-  // With a cache of one page, each step of a search has to read from the disk.
-  pager.change(store, 1, (edit pages) => {
-    reads = Disk.read_at.calls.size
-    expect sell(edit books, edit pages, "down0", "up0") == :divided(2)
-    Disk.read_at.calls.size - reads
-  })
-}
-
-test "a sale's search doesn't leave its group" {
-  expect page_reads_of_sale(300) < 2 * page_reads_of_sale(1)
-}
-
 test "a sale divides a circle rightly when a member holds far more stakes than it has members" {
-  in_new_register((edit pages) => {
+  in_new_store(cache_size: 16, (edit pages) => {
     var model = Model {}
     for at in 0..40 { expect_purchase(edit pages, edit model, "c0", "held{at}") }
     for (from, to) in [(0, 0), (0, 1), (1, 0), (1, 2), (2, 0), (0, 3), (3, 2)] {
@@ -158,26 +128,30 @@ test "a sale divides a circle rightly when a member holds far more stakes than i
   })
 }
 
-// Makes the trades, and returns how often they turned from one page to another.
-fn page_turns(store: Path, trades: fn(edit Pager)) -> Int {
-  pager.change(store, 1, (edit pages) => {
-    reads = Disk.read_at.calls.size
-    trades(edit pages)
-    Disk.read_at.calls.size - reads
+// ## How much work a trade does
+
+// Breaks a circle of two that has a chain of owners above it and a chain of holdings below.
+fn page_reads_of_sale(chain_length: Int) -> Int {
+  store: Path = "chains-{chain_length}"
+  var held: List<(Text, Text)> = [("up0", "down0"), ("down0", "up0")]
+  for at in 0..chain_length {
+    held.push(("up{at + 1}", "up{at}"))
+    held.push(("down{at}", "down{at + 1}"))
+  }
+
+  store_with(store, held)
+  page_reads(store, (edit pages) => {
+    var books = Books()
+    expect sell(edit books, edit pages, "down0", "up0") == :divided(2)
   })
 }
 
-// The stakes are listed as (owner, company).
-fn store_with(store: Path, held: [(Text, Text)]) {
-  pager.create(store)
-  pager.change(store, 1000, (edit pages) => {
-    var books = Books()
-    for (owner, company) in held { _ = buy(edit books, edit pages, owner, company) }
-  })
+test "a sale's search doesn't leave its group" {
+  expect page_reads_of_sale(300) < 2 * page_reads_of_sale(1)
 }
 
 // Trades among a few companies, of which c0 has this many owners and holdings besides.
-fn page_turns_beside_hub(trades: [(Int, Int)], owners: Size, holdings: Size) -> Int {
+fn page_reads_beside_hub(trades: [(Int, Int)], owners: Size, holdings: Size) -> Int {
   store: Path = "hub-{owners}-{holdings}"
   store_with(
     store,
@@ -185,7 +159,7 @@ fn page_turns_beside_hub(trades: [(Int, Int)], owners: Size, holdings: Size) -> 
       + List.filled_by(holdings, at => ("c0", "held{at}")),
   )
 
-  page_turns(store, (edit pages) => {
+  page_reads(store, (edit pages) => {
     var books = Books()
     for (from, to) in trades {
       _ = buy(edit books, edit pages, "c{from}", "c{to}") catch Refusal(_) {
@@ -200,8 +174,8 @@ test "a small circle costs no more when one member has many more stakes outside 
   var rng = random.new(seed)
   trades = List.filled_by(20, _ => (rng.below(4), rng.below(4)))
   (owners, holdings) = each((1, 0), (0, 1), (1, 1))
-  few = page_turns_beside_hub(trades, 40 * owners, 40 * holdings)
-  expect page_turns_beside_hub(trades, 240 * owners, 240 * holdings) < 2 * few
+  few = page_reads_beside_hub(trades, 40 * owners, 40 * holdings)
+  expect page_reads_beside_hub(trades, 240 * owners, 240 * holdings) < 2 * few
 }
 
 fn goes_against_order(edit pages: Pager, owner: Name, company: Name) -> Bool {
@@ -239,8 +213,7 @@ test "companies with many links aren't searched through at each purchase" (seed:
     else => {}
   }
 
-  pager.create("store")
-  pager.change("store", 1000, (edit pages) => {
+  in_new_store(cache_size: 1000, (edit pages) => {
     var books = Books(), search_count = 0
     for at, (a, b) in earlier + later {
       (owner, company) = if is_reversed { (b, a) } else { (a, b) }

@@ -1,10 +1,10 @@
 import random
 import system { FakeDisk }
 import ./model { Model }
+import ./page_reads { page_reads, store_with }
 import ./percent { Points }
 import ./register
 import ./reports
-import ./storage/pager
 import ./storage/scratch { in_new_store }
 
 with Fs, Disk, FileInfo, FileControl = FakeDisk.new()
@@ -45,23 +45,16 @@ test "at each threshold, the reports agree with the model" (seed: u64) {
 // A fund and a bank own each other, and the fund holds stakes in a ring of other companies.
 fn page_reads_of_questions(ring_size: Int) -> Int {
   store: Path = "ring-{ring_size}"
-  pager.create(store)
-  var books = Books()
-  pager.change(store, 100, (edit pages) => {
-    _ = register.buy(edit books, edit pages, "Fund", "Bank")
-    _ = register.buy(edit books, edit pages, "Bank", "Fund")
-    for at in 0..ring_size {
-      _ = register.buy(edit books, edit pages, "Fund", "c{at}")
-      _ = register.buy(edit books, edit pages, "c{at}", "c{(at + 1) % ring_size}")
-    }
-  })
+  var held: List<(Text, Text)> = [("Fund", "Bank"), ("Bank", "Fund")]
+  for at in 0..ring_size {
+    held.push(("Fund", "c{at}"))
+    held.push(("c{at}", "c{(at + 1) % ring_size}"))
+  }
 
-  // With a cache of one page, each step has to read from the disk.
-  pager.view(store, 1, (edit pages) => {
-    reads = Disk.read_at.calls.size
+  store_with(store, held)
+  page_reads(store, (edit pages) => {
     expect reports.group_members(edit pages, "Fund", from_units(1)) == "Bank\nFund\n"
     expect reports.are_together(edit pages, "c0", "Fund", from_units(1)) == "no\n"
-    Disk.read_at.calls.size - reads
   })
 }
 
