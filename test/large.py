@@ -1,31 +1,13 @@
 #!/usr/bin/env python3
-"""Runs the built program, $PROGRAM, on large registers, and compares it with a plain search."""
+"""Runs the built program, $PROGRAM, on large registers, and compares it with a plain search.
+
+The time limits leave room for a slow machine, and none for quadratic time.
+"""
 import collections
-import os
 import random
-import subprocess
 import time
 
-PROGRAM = os.environ["PROGRAM"]
-
-
-def run(*arguments, lines=()):
-    done = subprocess.run(
-        [PROGRAM, *arguments], input="".join(lines), stdout=subprocess.PIPE, text=True, check=True
-    )
-    return done.stdout
-
-
-def run_within(seconds, *arguments, lines=()):
-    """The limits leave room for a slow machine, and none for quadratic time."""
-    started = time.monotonic()
-    output = run(*arguments, lines=lines)
-    assert time.monotonic() - started < seconds, arguments
-    return output
-
-
-def trades(verb, stakes):
-    return [f"{verb}\t{owner}\t{company}\n" for owner, company in stakes]
+from circles import attempt, run, start, trades
 
 
 def plain_groups(stakes):
@@ -46,10 +28,10 @@ def plain_groups(stakes):
             path.append((company, iter(holdings[company])))
 
     groups = []
-    for start in reversed(finished):
-        if start in seen:
-            seen.remove(start)
-            group = [start]
+    for root in reversed(finished):
+        if root in seen:
+            seen.remove(root)
+            group = [root]
             for member in group:
                 group.extend(owner for owner in owners[member] if owner in seen)
                 seen.difference_update(owners[member])
@@ -90,12 +72,9 @@ def long_list():
     returning = trades("buy", ((b, a) for a, b in pairs[:50_000]))
     lines = trades("buy", pairs) + ["\n"] + returning + ["\r\n"] + trades("sell", pairs[10_000:])
     run("init", "long")
-    cut = subprocess.run(
-        [PROGRAM, "apply", "long"], input="".join(lines)[:-1], capture_output=True, text=True
-    )
     problem = "it has no line end, so the input may have been cut off"
-    assert (cut.returncode, cut.stdout) == (1, "")
-    assert cut.stderr == f"circles: line {len(lines)}: {problem}\n"
+    cut = attempt("apply", "long", lines=[*lines[:-1], lines[-1][:-1]])
+    assert cut == (1, "", f"circles: line {len(lines)}: {problem}\n")
     assert run("stats", "long") == "companies\t0\nstakes\t0\ngroups\t0\nlinks\t0\n"
 
     summary = run("apply", "long", lines=lines)
@@ -106,13 +85,10 @@ def many_owners():
     """Gives one company 100,000 owners, whose stakes come to exactly 100%."""
     owners = sorted(f"Holder {number}" for number in range(100_000))
     run("init", "owners")
-    run_within(20, "apply", "owners", lines=[f"buy\t{owner}\tBolt\t0.001\n" for owner in owners])
+    run("apply", "owners", lines=[f"buy\t{owner}\tBolt\t0.001\n" for owner in owners], within=20)
     assert run("owners", "owners", "Bolt").splitlines() == [f"{owner}\t0.001" for owner in owners]
-    over = subprocess.run(
-        [PROGRAM, "buy", "owners", "Gale", "Bolt", "0.0001"], capture_output=True, text=True
-    )
-    assert over.returncode == 1
-    assert over.stderr == "circles: the stakes in Bolt would total 100.0001%\n"
+    over = attempt("buy", "owners", "Gale", "Bolt", "0.0001")
+    assert over == (1, "", "circles: the stakes in Bolt would total 100.0001%\n")
     assert run("check", "owners") == "ok\n"
 
 
@@ -122,7 +98,7 @@ def bad_lines():
     lines = [f"buy\to{at}\tc{at // 6}\t16.67\n" for at in range(count)]
     skipped = range(5, count, 6)
     run("init", "bad")
-    assert run_within(60, "apply", "bad", "--skip-bad", lines=lines).splitlines() == [
+    assert run("apply", "bad", "--skip-bad", lines=lines, within=60).splitlines() == [
         *(f"line {at + 1}: the stakes in c{at // 6} {over}" for at in skipped),
         "416,667 bought, 0 sold, 0 fusions, 0 divisions, 83,333 skipped",
     ]
@@ -131,7 +107,7 @@ def bad_lines():
 
     with open("bad.tsv", "w") as file:
         file.writelines(f"buy\tn{at}\tc{at // 7}\t16.67\n" for at in range(count))
-    assert run_within(30, "apply", "--skip-bad", "bad", "bad.tsv").splitlines() == [
+    assert run("apply", "--skip-bad", "bad", "bad.tsv", within=30).splitlines() == [
         *(f"line {at + 1}: the stakes in c{at // 7} {over}" for at in range(count)),
         "0 bought, 0 sold, 0 fusions, 0 divisions, 500,000 skipped",
     ]
@@ -154,12 +130,12 @@ def thresholds():
     run("apply", "sized", lines=lines)
 
     groups = plain_groups(pair for pair, size in sizes.items() if not size or float(size) >= 25)
-    listed = run_within(30, "list", "sized", "--at-least", "25").splitlines()
+    listed = run("list", "sized", "--at-least", "25", within=30).splitlines()
     assert listed == sorted("\t".join(group) for group in groups if len(group) > 1)
     largest = max(groups, key=len)
     assert run("group", "sized", largest[0], "--at-least", "25").splitlines() == largest
-    assert run_within(2, "group", "sized", "Fund", "--at-least", "25") == "Bank\nFund\n"
-    assert run_within(2, "together", "sized", "c0", "Fund", "--at-least", "1") == "no\n"
+    assert run("group", "sized", "Fund", "--at-least", "25", within=2) == "Bank\nFund\n"
+    assert run("together", "sized", "c0", "Fund", "--at-least", "1", within=2) == "no\n"
 
 
 def killed_regrouping():
@@ -177,8 +153,7 @@ def killed_regrouping():
 
     for fraction in [0.3, 0.9, 1.0, 1.5, 0.6, 1.1]:
         verb = "sell" if run("stats", "ring") == whole else "buy"
-        command = [PROGRAM, "--cache-pages", "4000", verb, "ring", "0", "1"]
-        with subprocess.Popen(command, stdout=subprocess.DEVNULL) as process:
+        with start("--cache-pages", "4000", verb, "ring", "0", "1") as process:
             time.sleep(duration * fraction)
             process.kill()
         assert run("stats", "ring") in (whole, broken)

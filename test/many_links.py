@@ -3,19 +3,7 @@
 
 The limits leave room for a slow machine, and none for going through them at every trade.
 """
-import os
-import subprocess
-
-PROGRAM = os.environ["PROGRAM"]
-
-
-def run(*arguments, lines=(), timeout=None):
-    command, text = [PROGRAM, *arguments], "".join(lines)
-    return subprocess.check_output(command, input=text, text=True, timeout=timeout)
-
-
-def trades(verb, stakes):
-    return [f"{verb}\t{owner}\t{company}\n" for owner, company in stakes]
+from circles import run, trades
 
 
 def circles_of_two():
@@ -25,7 +13,7 @@ def circles_of_two():
         run("apply", store, lines=trades("buy", ((at, "Bank")[::way] for at in range(500_000))))
         pairs = [("Bank", at)[::way] for at in range(500)]
         lines = [line for pair in pairs for line in trades("buy", [pair]) + trades("sell", [pair])]
-        summary = run("apply", store, lines=lines, timeout=3)
+        summary = run("apply", store, lines=lines, within=3)
         assert summary == "500 bought, 500 sold, 500 fusions, 500 divisions\n"
         assert run("check", store) == "ok\n"
 
@@ -42,7 +30,7 @@ def banks_and_funds():
             store = f"banks{number}{way}"
             run("init", store)
             lines = trades("buy", (stake[::way] for stake in stakes))
-            summary = run("apply", store, lines=lines, timeout=12)
+            summary = run("apply", store, lines=lines, within=12)
             assert summary == "500,000 bought, 0 sold, 0 fusions, 0 divisions\n"
             assert run("check", store) == "ok\n"
 

@@ -4,18 +4,13 @@ import contextlib
 import fcntl
 import os
 import shutil
-import subprocess
 import time
 
-PROGRAM = os.environ["PROGRAM"]
-
-
-def run(*arguments):
-    return subprocess.run([PROGRAM, *arguments], capture_output=True, text=True, check=True).stdout
+from circles import run, start
 
 
 def start_waiting(*arguments):
-    process = subprocess.Popen([PROGRAM, *arguments], stdout=subprocess.PIPE, text=True)
+    process = start(*arguments)
     time.sleep(1)
     assert process.poll() is None, arguments
     return process
