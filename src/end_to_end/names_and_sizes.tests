@@ -1,6 +1,6 @@
 // How a name or a size may be written, on the command line and in a list.
-import server/scenarios { run_command }
-import ./complaints { bad_name, bad_size, look_alike, size_form }
+import server/scenarios { CommandResult, run_command }
+import ./complaints { bad_name, bad_size, look_alike, name_form, plain_form, size_form }
 import ./harness {
   as_lines, expect_line_refused, failure, look_alikes, output_of, store_files, with_store,
 }
@@ -55,6 +55,38 @@ test "a purchase is refused with a look-alike on either side" with scenarios {
     }
 
     expect store_files() == files
+  })
+}
+
+fn wrong_operand(operand: Str, form: Str) -> CommandResult {
+  failure(2, "{operand}: {form} (see --help)")
+}
+
+test "a malformed name is a wrong command line, which says where it is" with scenarios {
+  with_store("AB", () => {
+    for (arguments, operand) in [
+      ("buy s 'A ' B", "OWNER"),
+      ("--cache-pages 1 buy s -- A '' 0", "COMPANY"),
+      ("sell s ' A' ''", "OWNER"),
+      ("sell s A 'B\u{a0}'", "COMPANY"),
+      ("group --at-least 1 s ''", "COMPANY"),
+      ("owners s 'V\u{200b} '", "COMPANY"),
+      ("together s '' B", "FIRST"),
+      ("together s A ''", "SECOND"),
+    ] {
+      expect run_command(arguments) == wrong_operand(operand, name_form)
+    }
+  })
+}
+
+test "a name that's malformed and a look-alike gets one complaint from buy, and the other from apply"
+    with scenarios {
+  with_store("AB", () => {
+    for name in ["A\u{a0}", "V\u{200b} "] {
+      expect run_command("buy s '{name}' B") == wrong_operand("OWNER", plain_form)
+      expect run_command("buy s A '{name}'") == wrong_operand("COMPANY", plain_form)
+      expect_line_refused("buy\t{name}\tB", bad_name)
+    }
   })
 }
 
