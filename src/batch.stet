@@ -22,9 +22,9 @@ table Mistake | message: Str {
   no_line_end | "it has no line end, so the input may have been cut off"
   not_utf8    | "it isn't UTF-8"
   bad_shape   | "expected buy or sell, an owner and a company, with tabs between them"
-  bad_name    | "a name must not be empty, have control characters, or begin or end with a space"
-  look_alike  | "a name must be in Unicode form NFC, with no invisible character or no-break space"
-  bad_size    | "a size must be above 0 and at most 100, in digits with up to four after a point"
+  bad_name    | "a name {names.name_form}"
+  look_alike  | "a name {names.plain_form}"
+  bad_size    | "a size {percent.form}"
 }
 
 const byte_order_mark = "\u{feff}"
@@ -87,6 +87,8 @@ fn parse(line: [u8]) -> Trade {
   if fields.size > 4 { fail Mistake.bad_shape }
   [word, owner, company, ..] = fields else fail Mistake.bad_shape
   verb = Verb.from_name(word) else fail Mistake.bad_shape
+
+  // A name that fails both tests is malformed here, unlike in main's `explain_bad_name`.
   if not is_name(owner) or not is_name(company) { fail Mistake.bad_name }
   if verb is :buy and not (is_plain(owner) and is_plain(company)) { fail Mistake.look_alike }
   written = fields.get(3) else return Trade { verb, owner, company, size: none }

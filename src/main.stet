@@ -175,8 +175,22 @@ fn stop(exit: Exit, message: Str) -> u8 {
   io.report(exit.code, "circles: {system.unquoted_line(message)}")
 }
 
+// Says why a name on the command line was refused, and leaves any other error as it is. The types
+// can't say it themselves, since a `where` can't take its message from a constant.
+fn explain_bad_name(take error: cli.Error) -> cli.Error {
+  is_name_operand = "{error.name}" is "OWNER" | "COMPANY" | "FIRST" | "SECOND"
+  if error.reason is not :invalid or not is_name_operand { return error }
+  name = Env.args()[error.position else panic("an invalid operand has a position")]
+
+  // A name can fail both tests, as one that ends in a no-break space does. `buy` then calls it a
+  // look-alike, though `batch.parse` calls it malformed. Users may rely on either answer.
+  is_look_alike = error.command == "buy" and not names.is_plain(name)
+  form = if is_look_alike { names.plain_form } else { names.name_form }
+  cli.invalid("circles", "{error.name}: {system.unquoted_line(form)}")
+}
+
 fn main() -> u8 {
-  options = cli.read<Options>("circles") catch e { return cli.report(e) }
+  options = cli.read<Options>("circles") catch e { return cli.report(explain_bad_name(e)) }
   output = run(options.command, options.cache_pages) catch e {
     return match e {
       Refusal(refusal) => stop(:refused, refusal.message())

@@ -10,8 +10,9 @@ import ./storage/pager { Pager }
 
 // Tabs and line ends separate names in input and output, and a stray space at an end would quietly
 // make a second company.
-pub type Name = Text
-  where is_name(it), "must not be empty, have control characters, or begin or end with a space"
+pub type Name = Text where is_name(it)
+
+pub const name_form = "must not be empty, have control characters, or begin or end with a space"
 
 pub fn is_name(text: Str) -> Bool {
   not text.is_empty()
@@ -21,9 +22,9 @@ pub fn is_name(text: Str) -> Bool {
 
 // A name that a purchase may use. Any other could look just like a different company's. Older
 // stores may have such names, so sales and reports take any Name.
-pub type PlainName = Text
-  where is_plain(it), "must be in Unicode form NFC, with no invisible character or no-break space",
-    is_name(it), "must not be empty, have control characters, or begin or end with a space"
+pub type PlainName = Name where is_plain(it)
+
+pub const plain_form = "must be in Unicode form NFC, with no invisible character or no-break space"
 
 pub fn is_plain(name: Str) -> Bool {
   unicode.nfc(name) == name
