@@ -6,7 +6,7 @@ import ./division
 import ./edges
 import ./fusion
 import ./groups
-import ./layout { CompanyId }
+import ./layout { CompanyId, GroupId }
 import ./ledger { Holding, Ledger, is_before }
 import ./names { Name, PlainName }
 import ./order
@@ -37,37 +37,7 @@ pub fn Refusal.message(self) -> Text {
 // What a change did to the groups, with the number that it fused, or that it divided one into.
 pub type Regrouping = unchanged | fused(Size) | divided(Size)
 
-// A new owner goes first in the order, and any other new company last, so that its first stake
-// needs no search.
-fn add_newcomer(
-  edit books: Books,
-  edit pager: Pager,
-  name: PlainName,
-  is_owner: Bool,
-) -> CompanyId {
-  spec was = old books.ledger
-  proved require if books.agrees { was.is_right() and not was.ids.has(name) }
-  claim if succeeds and books.agrees {
-    old books.agrees
-      and books.ledger.is_right()
-      and identical(books.ledger.stakes, was.stakes)
-      and identical(books.ledger.sizes, was.sizes)
-      and books.ledger.ids.get(name) == result
-      and every other, id in was.ids { books.ledger.ids.get(other) == id }
-  }
-
-  company = books.add_company(edit pager, name, is_first: is_owner)
-  proof if books.agrees {
-    newcomer_breaks_nothing(was, name, company, books.ledger.group(company))
-  }
-
-  company
-}
-
-// Buying with a size adds to a sized stake. Any other second purchase is refused.
-spec fn may_buy(held: Holding, size: Percent?) -> Bool {
-  held is :nothing or (held is :sized(_) and size is not none)
-}
+// ## Purchases
 
 // Records a stake, or adds to a sized one. It adds either company if it's new.
 pub fn buy(
@@ -80,17 +50,8 @@ pub fn buy(
   spec was = old books.ledger
   proved require if books.agrees { was.is_right() and was.has_right_sizes() }
   claim if succeeds and books.agrees { books.ledger.is_right() and books.ledger.has_right_sizes() }
-
-  // Just that stake is added, unless it's held, and it grows by just what was bought. The groups
-  // and counts are right for the stakes as they now are.
   claim if succeeds and books.agrees {
-    now = books.ledger
-    named = now.stake_named(owner_name, company_name)
-    now.stakes == (if was.holding(named) is :nothing { was.stakes + [named] } else { was.stakes })
-      and now.sizes.has_resized(was.sizes, named, points_in(size).units)
-      and (every name, id in was.ids { now.id(name) == id })
-      and now.has_right_groups()
-      and now.has_right_counts()
+    is_bought(was, books.ledger, owner_name, company_name, size)
   }
 
   // It never reports a division.
@@ -103,28 +64,82 @@ pub fn buy(
   }
 
   claim if fails Refusal(refusal) and books.agrees {
-    named = was.stake_named(owner_name, company_name)
-    was.ids.has(company_name)
-      and if not was.ids.has(owner_name) or may_buy(was.holding(named), size) {
-        refusal is :oversubscribed(name, total)
-          and name == company_name
-          and total.units == was.sizes.units_in(named.company) + points_in(size).units
-          and total > 100
-      } else {
-        refusal == :already_held(owner_name, company_name)
-      }
+    is_purchase_refusal(refusal, was, owner_name, company_name, size)
   }
 
-  // A refusal changes nothing.
+  // A refusal changes nothing, since a list may go on to commit after one.
   claim if fails Refusal(_) {
     books.has_only_read(old books) and Pager.set_word never called
   }
 
-  // Every refusal comes before the first write, since a list may go on to commit after one.
-  known_owner = books.find_company(edit pager, owner_name)
-  known_company = books.find_company(edit pager, company_name)
-  held: Holding = match (known_owner, known_company) {
-    (some(owner), some(company)) => books.holding(edit pager, owner, company)
+  known = check_purchase(edit books, edit pager, owner_name, company_name, size)
+  (owner, company) = add_newcomers(edit books, edit pager, owner_name, company_name, known)
+  if known.held is :sized(had) and size is some(bought) {
+    grown = Percent { points: had.points + bought.points }
+    resize_stake(edit books, edit pager, owner, company, grown)
+    return :unchanged
+  }
+
+  (source, target) = record_stake(edit books, edit pager, owner, company, size)
+  regroup_after_purchase(edit books, edit pager, source, target)
+}
+
+// Just that stake is added, unless it's held, and it grows by just what was bought. The groups and
+// counts are right for the stakes as they now are.
+spec fn is_bought(was: Ledger, now: Ledger, owner: Name, company: Name, size: Percent?) -> Bool {
+  named = now.stake_named(owner, company)
+  now.stakes == (if was.holding(named) is :nothing { was.stakes + [named] } else { was.stakes })
+    and now.sizes.has_resized(was.sizes, named, points_in(size).units)
+    and (every name, id in was.ids { now.id(name) == id })
+    and now.has_right_groups()
+    and now.has_right_counts()
+}
+
+// Buying with a size adds to a sized stake. Any other second purchase is refused.
+spec fn may_buy(held: Holding, size: Percent?) -> Bool {
+  held is :nothing or (held is :sized(_) and size is not none)
+}
+
+spec fn is_purchase_refusal(
+  refusal: Refusal,
+  ledger: Ledger,
+  owner: Name,
+  company: Name,
+  size: Percent?,
+) -> Bool {
+  named = ledger.stake_named(owner, company)
+  ledger.ids.has(company)
+    and if not ledger.ids.has(owner) or may_buy(ledger.holding(named), size) {
+      refusal is :oversubscribed(name, total)
+        and name == company
+        and total.units == ledger.sizes.units_in(named.company) + points_in(size).units
+        and total > 100
+    } else {
+      refusal == :already_held(owner, company)
+    }
+}
+
+// What the register has on a purchase's two companies before it's made.
+data Known { owner: CompanyId?, company: CompanyId?, held: Holding }
+
+// Refuses the purchase, or returns what it looked up.
+fn check_purchase(
+  edit books: Books,
+  edit pager: Pager,
+  owner_name: Name,
+  company_name: Name,
+  size: Percent?,
+) -> Known {
+  spec was = old books.ledger
+  proved require if books.agrees { was.has_right_sizes() }
+  claim if succeeds and books.agrees and result.company is some(id) {
+    was.sizes.units_in(id) + points_in(size).units <= 100 * 10_000
+  }
+
+  owner = books.find_company(edit pager, owner_name)
+  company = books.find_company(edit pager, company_name)
+  held: Holding = match (owner, company) {
+    (some(owner_id), some(company_id)) => books.holding(edit pager, owner_id, company_id)
     else => :nothing
   }
 
@@ -132,54 +147,156 @@ pub fn buy(
     fail Refusal.already_held(owner_name, company_name)
   }
 
-  if size is some(bought) and known_company is some(company) {
-    total = books.total_in(edit pager, company) + bought.points
+  if size is some(bought) and company is some(id) {
+    total = books.total_in(edit pager, id) + bought.points
     if total > whole { fail Refusal.oversubscribed(company_name, total) }
   }
 
-  owner = known_owner else add_newcomer(edit books, edit pager, owner_name, is_owner: true)
+  Known { owner, company, held }
+}
+
+// Returns the owner and the company, after adding whichever isn't known.
+fn add_newcomers(
+  edit books: Books,
+  edit pager: Pager,
+  owner_name: PlainName,
+  company_name: PlainName,
+  known: Known,
+) -> (CompanyId, CompanyId) {
+  spec was = old books.ledger
+  proved require if books.agrees {
+    was.is_right()
+      and was.has_right_sizes()
+      and known.owner == was.ids.get(owner_name)
+      and known.company == was.ids.get(company_name)
+      and known.held
+        == if known.owner is none or known.company is none {
+          :nothing
+        } else {
+          was.holding(was.stake_named(owner_name, company_name))
+        }
+  }
+
+  claim if succeeds and books.agrees {
+    has_only_added_companies(was, books.ledger)
+      and books.ledger.has_right_sizes()
+      and books.ledger.ids.get(owner_name) == result.0
+      and books.ledger.ids.get(company_name) == result.1
+      and books.ledger.holding(Stake { owner: result.0, company: result.1 }) == known.held
+      and (known.company is not none or was.sizes.units_in(result.1) == 0)
+  }
+
+  owner = known.owner else add_newcomer(edit books, edit pager, owner_name, is_owner: true)
   company = if company_name == owner_name {
     owner
   } else {
-    known_company else add_newcomer(edit books, edit pager, company_name, is_owner: false)
+    known.company else add_newcomer(edit books, edit pager, company_name, is_owner: false)
   }
 
-  spec start = books.ledger
+  (owner, company)
+}
+
+// A new owner goes first in the order, and any other new company last, so that its first stake
+// needs no search.
+fn add_newcomer(
+  edit books: Books,
+  edit pager: Pager,
+  name: PlainName,
+  is_owner: Bool,
+) -> CompanyId {
+  spec was = old books.ledger
+  proved require if books.agrees { was.is_right() and not was.ids.has(name) }
+  claim if succeeds and books.agrees {
+    old books.agrees
+      and has_only_added_companies(was, books.ledger)
+      and books.ledger.ids.get(name) == result
+  }
+
+  company = books.add_company(edit pager, name, is_first: is_owner)
+  proof if books.agrees {
+    newcomer_breaks_nothing(was, name, company, books.ledger.group(company))
+  }
+
+  company
+}
+
+// Adds a stake that isn't held, and counts it. Returns the owner's group and the company's.
+fn record_stake(
+  edit books: Books,
+  edit pager: Pager,
+  owner: CompanyId,
+  company: CompanyId,
+  size: Percent?,
+) -> (GroupId, GroupId) {
+  spec was = old books.ledger
   spec stake = Stake { owner, company }
-  proof if books.agrees { ledger.sizes_are_right(start, owner, company) }
+  proved require if books.agrees {
+    was.is_right()
+      and was.has_right_sizes()
+      and was.homes.has(owner)
+      and was.homes.has(company)
+      and was.holding(stake) is :nothing
+      and has_room_for(was, stake, size)
+  }
 
-  if held is :sized(had) and size is some(bought) {
-    grown = Percent { points: had.points + bought.points }
-    books.set_size(edit pager, owner, company, grown)
-    proof if books.agrees {
-      ledger.resizing_keeps_sizes(start, books.ledger, stake, grown)
-      resizing_breaks_nothing(start, books.ledger)
-    }
-
-    return :unchanged
+  claim if succeeds and books.agrees {
+    now = books.ledger
+    now.is_right_but_for_order(result.0, result.1)
+      and now.stakes == was.stakes + [stake]
+      and identical(now.ids, was.ids)
+      and now.has_right_sizes()
+      and now.sizes.has_resized(was.sizes, stake, points_in(size).units)
   }
 
   books.add_stake(edit pager, owner, company)
   spec added = books.ledger
   if size is not none { books.set_size(edit pager, owner, company, size) }
   spec sized = books.ledger
-  proof if books.agrees {
-    ledger.sizes_survive(start, added)
-    if size is not none { ledger.resizing_keeps_sizes(added, sized, stake, size) }
-  }
-
   (source, target) = (books.group_of(edit pager, owner), books.group_of(edit pager, company))
   books.count_stake(edit pager, source, target)
-  proof if books.agrees { purchase_breaks_only_order(start, books.ledger, stake) }
+
+  proof if books.agrees {
+    ledger.sizes_are_right(was, owner, company)
+    ledger.sizes_survive(was, added)
+    if size is not none { ledger.resizing_keeps_sizes(added, sized, stake, size) }
+    ledger.sizes_survive(sized, books.ledger)
+    purchase_breaks_only_order(was, books.ledger, stake)
+  }
+
+  (source, target)
+}
+
+fn regroup_after_purchase(
+  edit books: Books,
+  edit pager: Pager,
+  source: GroupId,
+  target: GroupId,
+) -> Regrouping {
+  spec was = old books.ledger
+  proved require if books.agrees {
+    was.is_right_but_for_order(source, target) and was.has_right_sizes()
+  }
+
+  claim if succeeds and books.agrees {
+    now = books.ledger
+    now.is_right()
+      and now.has_right_groups()
+      and now.has_right_sizes()
+      and identical(now.stakes, was.stakes)
+      and identical(now.sizes, was.sizes)
+      and identical(now.ids, was.ids)
+  }
 
   parts = fusion.absorb_stake(edit books, edit pager, source, target)
   proof if books.agrees {
     ledger.groups_are_right(books.ledger)
-    ledger.sizes_survive(sized, books.ledger)
+    ledger.sizes_survive(was, books.ledger)
   }
 
   :fused(parts else return :unchanged)
 }
+
+// ## Sales
 
 spec fn sale_refusal(ledger: Ledger, owner: Name, company: Name, size: Percent?) -> Refusal? {
   if not ledger.ids.has(owner) { return :unknown(owner) }
@@ -307,4 +424,44 @@ pub fn sell(
   }
 
   :divided(pieces else return :unchanged)
+}
+
+// ## Sizes
+
+// Changes the size of a stake that's held, or takes its size away.
+fn resize_stake(
+  edit books: Books,
+  edit pager: Pager,
+  owner: CompanyId,
+  company: CompanyId,
+  size: Percent?,
+) {
+  spec was = old books.ledger
+  spec stake = Stake { owner, company }
+  proved require if books.agrees {
+    was.is_right()
+      and was.has_right_sizes()
+      and holds(was.stakes, owner, company)
+      and has_room_for(was, stake, size)
+  }
+
+  claim if succeeds and books.agrees {
+    now = books.ledger
+    now.is_right()
+      and now.has_right_groups()
+      and now.has_right_sizes()
+      and now.sizes.has_resized(was.sizes, stake, points_in(size).units - was.sizes.units_of(stake))
+  }
+
+  books.set_size(edit pager, owner, company, size)
+  proof if books.agrees {
+    ledger.resizing_keeps_sizes(was, books.ledger, stake, size)
+    resizing_breaks_nothing(was, books.ledger)
+  }
+}
+
+// Whether the stake could have that size, without taking its company over 100%.
+spec fn has_room_for(ledger: Ledger, stake: Stake, size: Percent?) -> Bool {
+  ledger.sizes.units_in(stake.company) - ledger.sizes.units_of(stake) + points_in(size).units
+    <= 100 * 10_000
 }

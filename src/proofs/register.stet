@@ -1,5 +1,13 @@
 part of register
 
+// All is still right, and the stakes, their sizes and the earlier companies' ids are as they were.
+spec fn has_only_added_companies(was: Ledger, now: Ledger) -> Bool {
+  now.is_right()
+    and identical(now.stakes, was.stakes)
+    and identical(now.sizes, was.sizes)
+    and every name, id in was.ids { now.ids.get(name) == id }
+}
+
 proof fn newcomer_breaks_nothing(
   was: Ledger,
   name: Str,
