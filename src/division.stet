@@ -83,6 +83,13 @@ fn has_path(
   }
 }
 
+// All is right but the owner's group, and so is that if the owner still reaches the company.
+pub spec fn may_need_division(ledger: Ledger, owner: CompanyId, company: CompanyId) -> Bool {
+  ledger.homes.has(owner)
+    and ledger.is_right_except(ledger.group(owner))
+    and (ledger.are_joined() or not reaches(ledger.stakes, owner, company))
+}
+
 // Restores the groups after `owner` has sold its stake in another member of its group. Returns the
 // number of groups that it was divided into, or none if it's still a circle.
 pub fn reexamine(
@@ -92,15 +99,21 @@ pub fn reexamine(
   company: CompanyId,
 ) -> Size? {
   spec was = old books.ledger
-  proved require if books.agrees {
-    was.homes.has(owner)
-      and was.is_right_except(was.group(owner))
-      and (was.are_joined() or not reaches(was.stakes, owner, company))
-  }
-
+  proved require if books.agrees { may_need_division(was, owner, company) }
   claim if books.agrees { old books.agrees }
   claim if succeeds and books.agrees {
     books.ledger.is_right() and books.ledger.has_only_divided(was, was.group(owner))
+  }
+
+  // It follows no stakes but those of the companies in that group.
+  claim before Books.follow_stake(now, _, lead) {
+    if now.agrees {
+      old books.agrees and was.group(lead.company) == was.group(owner)
+    }
+  }
+
+  claim before Books.neighbors(now, _, member, _, _) {
+    if now.agrees { old books.agrees and was.group(member) == was.group(owner) }
   }
 
   group = books.group_of(edit pager, owner)

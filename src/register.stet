@@ -2,7 +2,7 @@
 part proofs/register
 
 import ./books { Books }
-import ./division
+import ./division { may_need_division }
 import ./edges
 import ./fusion
 import ./groups
@@ -298,16 +298,6 @@ fn regroup_after_purchase(
 
 // ## Sales
 
-spec fn sale_refusal(ledger: Ledger, owner: Name, company: Name, size: Percent?) -> Refusal? {
-  if not ledger.ids.has(owner) { return :unknown(owner) }
-  if not ledger.ids.has(company) { return :unknown(company) }
-  held = ledger.holding(ledger.stake_named(owner, company))
-  if held is :nothing { return :not_held(owner, company) }
-  sold = size else return none
-  :sized(had) = held else return :has_no_size(owner, company)
-  if had.points < sold.points { :holds_less(owner, company, had) } else { none }
-}
-
 // Sells that much of a stake, or with no size, all of it. Both companies stay in the register.
 pub fn sell(
   edit books: Books,
@@ -320,21 +310,7 @@ pub fn sell(
   spec stake = was.stake_named(owner_name, company_name)
   proved require if books.agrees { was.is_right() and was.has_right_sizes() }
   claim if succeeds and books.agrees { books.ledger.is_right() and books.ledger.has_right_sizes() }
-
-  // Just that stake shrinks, by just what was sold, and it's gone if nothing is left. The groups
-  // and counts are right for the stakes as they now are.
-  claim if succeeds and books.agrees {
-    now = books.ledger
-    units_sold = if size is some(sold) { sold.points.units } else { was.sizes.units_of(stake) }
-    now.sizes.has_resized(was.sizes, stake, -units_sold)
-      and (if units_sold < was.sizes.units_of(stake) {
-        now.stakes == was.stakes
-      } else {
-        is_permutation(now.stakes + [stake], was.stakes)
-      })
-      and now.has_right_groups()
-      and now.has_right_counts()
-  }
+  claim if succeeds and books.agrees { is_sold(was, books.ledger, stake, size) }
 
   // It never reports a fusion.
   claim if succeeds { result is not :fused(_) }
@@ -351,12 +327,7 @@ pub fn sell(
   }
 
   // No company leaves its group, unless the stake was inside that group.
-  claim if succeeds and books.agrees {
-    every other, group in was.homes {
-      books.ledger.homes.get(other) == group
-        or was.group(stake.owner) == group == was.group(stake.company)
-    }
-  }
+  claim if succeeds and books.agrees { keeps_other_groups(was, books.ledger, stake) }
 
   // It follows no stakes but those of the companies in the seller's group.
   claim before Books.follow_stake(now, _, lead) {
@@ -385,42 +356,137 @@ pub fn sell(
   claim never uses order.insert except [division.reexamine]
   claim never uses order.remove except [division.reexamine]
 
-  owner = books.find_company(edit pager, owner_name) else fail Refusal.unknown(owner_name)
-  company = books.find_company(edit pager, company_name) else fail Refusal.unknown(company_name)
-  proof if books.agrees { ledger.sizes_are_right(was, owner, company) }
-  match books.holding(edit pager, owner, company) {
-    :nothing => fail Refusal.not_held(owner_name, company_name)
-    :unsized => if size is not none { fail Refusal.has_no_size(owner_name, company_name) }
-    :sized(had) => {
-      sold = size else had
-      if sold.points > had.points { fail Refusal.holds_less(owner_name, company_name, had) }
-      left = Percent.of(had.points - sold.points)
-      books.set_size(edit pager, owner, company, left)
-      proof if books.agrees {
-        ledger.resizing_keeps_sizes(was, books.ledger, stake, left)
-        resizing_breaks_nothing(was, books.ledger)
-      }
-
-      if left is not none { return :unchanged }
-    }
+  (owner, company, held) = check_sale(edit books, edit pager, owner_name, company_name, size)
+  if held is some(had) {
+    left = Percent.of(had.points - (size else had).points)
+    resize_stake(edit books, edit pager, owner, company, left)
+    if left is not none { return :unchanged }
   }
 
-  spec emptied = books.ledger
+  (source, target) = erase_stake(edit books, edit pager, owner, company)
+  if source != target { return :unchanged }
+  prove if books.agrees {
+    owner == stake.owner and identical(books.ledger.homes, was.homes)
+  }
+
+  regroup_after_sale(edit books, edit pager, owner, company)
+}
+
+// Just that stake shrinks, by just what was sold, and it's gone if nothing is left. The groups and
+// counts are right for the stakes as they now are.
+spec fn is_sold(was: Ledger, now: Ledger, stake: Stake, size: Percent?) -> Bool {
+  units_sold = if size is some(sold) { sold.points.units } else { was.sizes.units_of(stake) }
+  now.sizes.has_resized(was.sizes, stake, -units_sold)
+    and (if units_sold < was.sizes.units_of(stake) {
+      now.stakes == was.stakes
+    } else {
+      is_permutation(now.stakes + [stake], was.stakes)
+    })
+    and now.has_right_groups()
+    and now.has_right_counts()
+}
+
+spec fn keeps_other_groups(was: Ledger, now: Ledger, sold: Stake) -> Bool {
+  every other, group in was.homes {
+    now.homes.get(other) == group or was.group(sold.owner) == group == was.group(sold.company)
+  }
+}
+
+spec fn sale_refusal(ledger: Ledger, owner: Name, company: Name, size: Percent?) -> Refusal? {
+  if not ledger.ids.has(owner) { return :unknown(owner) }
+  if not ledger.ids.has(company) { return :unknown(company) }
+  held = ledger.holding(ledger.stake_named(owner, company))
+  if held is :nothing { return :not_held(owner, company) }
+  sold = size else return none
+  :sized(had) = held else return :has_no_size(owner, company)
+  if had.points < sold.points { :holds_less(owner, company, had) } else { none }
+}
+
+// Refuses the sale, or returns the owner, the company and the stake's size if it has one.
+fn check_sale(
+  edit books: Books,
+  edit pager: Pager,
+  owner_name: Name,
+  company_name: Name,
+  size: Percent?,
+) -> (CompanyId, CompanyId, Percent?) {
+  owner = books.find_company(edit pager, owner_name) else fail Refusal.unknown(owner_name)
+  company = books.find_company(edit pager, company_name) else fail Refusal.unknown(company_name)
+  match books.holding(edit pager, owner, company) {
+    :nothing => fail Refusal.not_held(owner_name, company_name)
+    :unsized if size is not none => fail Refusal.has_no_size(owner_name, company_name)
+    :unsized => (owner, company, none)
+    :sized(had) if points_in(size) > had.points =>
+      fail Refusal.holds_less(owner_name, company_name, had)
+    :sized(had) => (owner, company, had)
+  }
+}
+
+// The opposite of `record_stake`, for a stake that has no size.
+fn erase_stake(
+  edit books: Books,
+  edit pager: Pager,
+  owner: CompanyId,
+  company: CompanyId,
+) -> (GroupId, GroupId) {
+  spec was = old books.ledger
+  spec stake = Stake { owner, company }
+  proved require if books.agrees {
+    was.is_right() and was.has_right_sizes() and was.holding(stake) is :unsized
+  }
+
+  claim if succeeds and books.agrees {
+    now = books.ledger
+    now.has_right_sizes()
+      and identical(now.sizes, was.sizes)
+      and identical(now.homes, was.homes)
+      and result == (was.group(owner), was.group(company))
+      and is_permutation(now.stakes + [stake], was.stakes)
+      and if result.0 == result.1 {
+        may_need_division(now, owner, company)
+      } else {
+        now.is_right() and now.has_right_groups()
+      }
+  }
+
   books.remove_stake(edit pager, owner, company)
   (source, target) = (books.group_of(edit pager, owner), books.group_of(edit pager, company))
   books.uncount_stake(edit pager, source, target)
-  proof if books.agrees { sale_breaks_one_group(was, books.ledger, stake) }
-
-  pieces = if source == target {
-    division.reexamine(edit books, edit pager, owner, company)
-  } else {
-    none
-  }
 
   proof if books.agrees {
-    ledger.groups_are_right(books.ledger)
+    sale_breaks_one_group(was, books.ledger, stake)
     one_stake_is_gone(was.stakes, books.ledger.stakes, stake)
-    ledger.sizes_survive(emptied, books.ledger)
+    ledger.sizes_survive(was, books.ledger)
+    if source != target { ledger.groups_are_right(books.ledger) }
+  }
+
+  (source, target)
+}
+
+// For a sale inside a group.
+fn regroup_after_sale(
+  edit books: Books,
+  edit pager: Pager,
+  owner: CompanyId,
+  company: CompanyId,
+) -> Regrouping {
+  spec was = old books.ledger
+  proved require if books.agrees {
+    may_need_division(was, owner, company) and was.has_right_sizes()
+  }
+
+  claim if succeeds and books.agrees {
+    now = books.ledger
+    now.is_right()
+      and now.has_right_groups()
+      and now.has_right_sizes()
+      and now.has_only_divided(was, was.group(owner))
+  }
+
+  pieces = division.reexamine(edit books, edit pager, owner, company)
+  proof if books.agrees {
+    ledger.groups_are_right(books.ledger)
+    ledger.sizes_survive(was, books.ledger)
   }
 
   :divided(pieces else return :unchanged)
@@ -450,6 +516,7 @@ fn resize_stake(
     now.is_right()
       and now.has_right_groups()
       and now.has_right_sizes()
+      and identical(now, Ledger { ..was, sizes: now.sizes })
       and now.sizes.has_resized(was.sizes, stake, points_in(size).units - was.sizes.units_of(stake))
   }
 
