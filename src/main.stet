@@ -12,7 +12,7 @@ import ./reports
 import ./storage/damage { Damage }
 import ./storage/journal { Uncertain }
 import ./storage/page_file { Full }
-import ./storage/pager { CacheSize, FolderProblem }
+import ./storage/pager { CacheSize, FolderProblem, Pager }
 
 // No record is written without the ledger's knowing.
 claim never uses pager.Pager.set_word except [
@@ -113,16 +113,31 @@ fn describe(regrouping: Regrouping) -> Text {
   }
 }
 
-fn summarize(summary: Summary, skipped: Int? = none) -> Text {
-  Summary { bought, sold, fusions, divisions } = summary
-  ending = if skipped is some(count) { ", {count.with_commas()} skipped" } else { "" }
-  "{bought.with_commas()} bought, {sold.with_commas()} sold, {fusions.with_noun("fusion", "fusions")}, "
-    + "{divisions.with_noun("division", "divisions")}{ending}\n"
+// What `apply` prints: a line for each one that it skipped, and then the summary.
+fn summarize(outcome: Outcome, skips_bad: Bool) -> Text {
+  complaints = outcome.skipped.map(line => "{line.message()}\n").join("")
+  Summary { bought, sold, fusions, divisions } = outcome.summary
+  var totals: List<Text> = [
+    "{bought.with_commas()} bought",
+    "{sold.with_commas()} sold",
+    fusions.with_noun("fusion", "fusions"),
+    divisions.with_noun("division", "divisions"),
+  ]
+
+  if skips_bad { totals.push("{outcome.skipped.size.with_commas()} skipped") }
+  "{complaints}{totals.join(", ")}\n"
 }
 
-fn summarize_with_skips(outcome: Outcome) -> Text {
-  complaints = outcome.skipped.map(line => "{line.message()}\n")
-  complaints.join("") + summarize(outcome.summary, outcome.skipped.size)
+// Makes trades in a store, and commits them.
+fn trade<T: Owned, E>(
+  store: Path,
+  cache: CacheSize,
+  work: fn(edit Books, edit Pager) -> T fails E | io.Error | Damage | Full,
+) -> T {
+  pager.change(store, cache, (edit pages) => {
+    var books = Books()
+    work(edit books, edit pages)
+  })
 }
 
 // Returns what to print. The store is unlocked by then, so a slow reader holds up nobody.
@@ -132,23 +147,20 @@ fn run(command: Command, cache: CacheSize) -> Text {
       pager.create(store.path())
       ""
     }
-    :buy(store, a, b, size) => describe(pager.change(store.path(), cache, (edit pages) => {
-      var books = Books()
+    :buy(store, a, b, size) => describe(trade(store.path(), cache, (edit books, edit pages) => {
       register.buy(edit books, edit pages, a, b, size)
     }))
-    :sell(store, a, b, size) => describe(pager.change(store.path(), cache, (edit pages) => {
-      var books = Books()
+    :sell(store, a, b, size) => describe(trade(store.path(), cache, (edit books, edit pages) => {
       register.sell(edit books, edit pages, a, b, size)
     }))
     :apply(store, file, Skipping { skips_bad }) => {
       // Read it before locking the store, since it may come from another command on that store.
       input = io.reader_or_stdin(file?.path()).read_all()
-      outcome = pager.change(store.path(), cache, (edit pages) => {
-        var books = Books()
+      outcome = trade(store.path(), cache, (edit books, edit pages) => {
         batch.apply(edit books, edit pages, input, skips_bad)
       })
 
-      if skips_bad { summarize_with_skips(outcome) } else { summarize(outcome.summary) }
+      summarize(outcome, skips_bad)
     }
     :group(store, company, threshold) => pager.view(store.path(), cache, (edit pages) => {
       reports.group_members(edit pages, company, threshold.at_least)

@@ -6,6 +6,7 @@ pub fn on_empty_machine(scene: fn()) { scenarios.run(main, autostart: false, sce
 
 test "apply's summary prints each of its numbers in its place" (numbers: [Size; 4]) {
   [bought, sold, fusions, divisions] = numbers
-  printed = summarize(Summary { bought, sold, fusions, divisions }).replace(",", "")
+  outcome = Outcome { summary: Summary { bought, sold, fusions, divisions }, skipped: [] }
+  printed = summarize(outcome, skips_bad: false).replace(",", "")
   expect printed.words().filter_map(word => word.to_int()) == [bought, sold, fusions, divisions]
 }
