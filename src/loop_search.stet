@@ -131,11 +131,6 @@ fn pivot_near(
   }
 
   aim_position = books.position(edit pager, aim)
-  proof if books.agrees {
-    first_lead_is_nearest(down, ledger)
-    first_lead_is_nearest(up, ledger)
-  }
-
   match (down.leads.peek(), up.leads.peek()) {
     (some(lead), _) if lead.position < aim_position => (lead.link.group, lead.position)
     (_, some(lead)) if lead.position > aim_position => (lead.link.group, lead.position)

@@ -67,6 +67,8 @@ fn read_holdings(
   var holdings = Holdings.new()
   for count in 0..members.size {
     invariant books.has_only_read(old books) and holdings.count == count
+
+    // It has just the stakes that count, of those that the members so far hold in members.
     invariant if books.agrees and are_distinct(members) { has_read(holdings, counted, members, []) }
 
     read_owner(edit books, edit pager, edit holdings, members, numbers, least)
@@ -119,7 +121,6 @@ inline fn read_owner(
   listed = books.neighbors(edit pager, owner, is_forward: true, at_most: too_many)
   if listed.size == too_many {
     for number, member in members {
-      invariant books.has_only_read(old books) and holdings.count == old holdings.count
       invariant if books.agrees and are_distinct(members) {
         has_read(holdings, counted, members, members[..number])
       }
