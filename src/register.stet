@@ -123,7 +123,7 @@ spec fn is_purchase_refusal(
 data Known { owner: CompanyId?, company: CompanyId?, held: Holding }
 
 // Refuses the purchase, or returns what it looked up.
-fn check_purchase(
+inline fn check_purchase(
   edit books: Books,
   edit pager: Pager,
   owner_name: Name,
@@ -156,7 +156,7 @@ fn check_purchase(
 }
 
 // Returns the owner and the company, after adding whichever isn't known.
-fn add_newcomers(
+inline fn add_newcomers(
   edit books: Books,
   edit pager: Pager,
   owner_name: PlainName,
@@ -403,7 +403,7 @@ spec fn sale_refusal(ledger: Ledger, owner: Name, company: Name, size: Percent?)
 }
 
 // Refuses the sale, or returns the owner, the company and the stake's size if it has one.
-fn check_sale(
+inline fn check_sale(
   edit books: Books,
   edit pager: Pager,
   owner_name: Name,
