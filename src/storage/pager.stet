@@ -148,6 +148,7 @@ fn Pager.commit(edit self, take log: Journal) {
   claim before PageFile.write(_, _, _) { not io.File.sync called }
   claim Journal.commit.calls.size <= 1
   claim if succeeds { Journal.commit never failed }
+  claim if fails { Journal.commit never returned _ }
 
   // Success means that the journal has every changed page, as it was last set, and no other.
   claim if succeeds {
