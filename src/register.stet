@@ -132,6 +132,7 @@ inline fn check_purchase(
 ) -> Known {
   spec was = old books.ledger
   proved require if books.agrees { was.has_right_sizes() }
+  claim books.has_only_read(old books)
   claim if succeeds and books.agrees and result.company is some(id) {
     was.sizes.units_in(id) + points_in(size).units <= 100 * 10_000
   }
@@ -177,6 +178,7 @@ inline fn add_newcomers(
         }
   }
 
+  claim if succeeds and books.agrees { old books.agrees }
   claim if succeeds and books.agrees {
     has_only_added_companies(was, books.ledger)
       and books.ledger.has_right_sizes()
@@ -239,6 +241,7 @@ fn record_stake(
       and has_room_for(was, stake, size)
   }
 
+  claim if succeeds and books.agrees { old books.agrees }
   claim if succeeds and books.agrees {
     now = books.ledger
     now.is_right_but_for_order(result.0, result.1)
@@ -277,6 +280,7 @@ fn regroup_after_purchase(
     was.is_right_but_for_order(source, target) and was.has_right_sizes()
   }
 
+  claim if succeeds and books.agrees { old books.agrees }
   claim if succeeds and books.agrees {
     now = books.ledger
     now.is_right()
@@ -511,6 +515,7 @@ fn resize_stake(
       and has_room_for(was, stake, size)
   }
 
+  claim if succeeds and books.agrees { old books.agrees }
   claim if succeeds and books.agrees {
     now = books.ledger
     now.is_right()
