@@ -31,49 +31,33 @@ None.
 
 ## Other rules
 
-- A size is written as digits, then perhaps a point and one to four digits, and is above 0 and at
-  most 100. Zeros in front are allowed, as in `007`, but a fifth decimal isn't, even if it's 0.
-  `--at-least` takes the same form.
+- A size is written as digits, then perhaps a point and one to four digits. Zeros in front are
+  allowed, as in `007`, but a fifth decimal isn't, even if it's 0. `--at-least` takes the same form.
 - An owner holds one stake at most in a company. Buying with a size adds to a sized stake, and any
   other second purchase is refused. That refusal comes before the one for going over 100%.
 - Unsized stakes take up none of a company's 100%, so one can be bought in a company that's fully
   owned. To give one a size, sell it and buy it again.
-- Selling more than is held is refused, and so is selling a size from an unsized stake. An unknown
-  company, or a stake that isn't held, is reported first.
+- Selling a stake that isn't held is refused, and so is asking about an unknown company. Either of
+  those is reported before a sale of more than is held, or of a size from an unsized stake.
 - Adding to a stake or selling part of it prints `no regrouping`, and counts as one bought or sold.
   `apply` judges each line in its turn, so a later sale doesn't excuse going over 100%.
-- Without `--at-least`, every stake counts toward a group, however small. `counts` and `stats` count
-  stakes, whatever their sizes.
-- With `--at-least`, `group` and `together` read the whole ordinary group, so they can take seconds
-  in a huge one, however small the answer is.
 - A company may hold a stake in itself. That changes no group and no count.
 - A company that's in no circle is a group of one. It stays in the store after its last stake is
   sold.
-- Names are compared and sorted byte by byte, so `Acme` and `ACME` are different companies. A name
-  is UTF-8, isn't empty, has no control characters, and doesn't begin or end with a space. Line
-  separators and marks that change the direction of text count as control characters. On the
-  command line, one that begins with a dash goes after `--`.
-- Rule 11 also refuses a purchase that would add to a stake under such a name, or that names such a
-  company that's already in the store.
-- Names are trusted. The index's hash has no secret, so names that are chosen to collide are slow:
-  40,000 of them took 18 s to add.
-- A sale may take time in proportion to the size of its group, even if only one company leaves it.
-  So selling a group off takes quadratic time. A fusion or a division also takes time for the stakes
-  of each part but the one with the most members and stakes.
-- Selling a stake that isn't held is refused, and so is asking about an unknown company.
+- Names are compared and sorted byte by byte. A name is UTF-8, isn't empty, has no control
+  characters, and doesn't begin or end with a space. Line separators and marks that change the
+  direction of text count as control characters. On the command line, one that begins with a dash
+  goes after `--`.
 - `apply` ignores empty lines and a byte-order mark at the start. Input that's empty, or only that
   mark, makes no trades and succeeds. A CR alone isn't a line end.
-- `apply` reports the first bad line, by its number in the input with empty lines counted. On the
-  last line, a missing line end comes before any other complaint. A malformed name comes before one
-  that rule 11 refuses, and that comes before a bad size. A no-break space at either end of a name
-  counts as malformed there, though `buy` gives the complaint about NFC.
+- In a list, a malformed name is reported before one that rule 11 refuses, and that before a bad
+  size. A name that's both, such as one that ends in a no-break space, counts as malformed there,
+  though `buy` gives the complaint about NFC.
 - With `--skip-bad`, a line is judged once, after the trades that were made before it, so skipping
   one can make a later one bad. The number skipped has commas, as in `3,483`, and a line's has none.
 - `--skip-bad` prints the skipped lines only once the trades are saved. So a list that's cut off gets
   just that complaint, whatever its earlier lines hold. Damage, a full store or a failing disk isn't
   a bad line, and stops the whole list.
-- A commit lists pages: each one that changed, and the spare page that now holds it. Small changes
-  take the same path as large regroupings.
 - Commands take turns in the order that they began to wait, for as long as that takes, so one that's
   suspended holds up those behind it. But reports run side by side, and they never write. An `apply`
   that's still reading its list isn't waiting yet, since the list may come from a report.
@@ -92,7 +76,5 @@ None.
   removed, damaged or put back to an older copy. The store then shows an earlier commit, if that
   one's pages are intact, and the next `buy`, `sell` or `apply` frees the later ones' pages. A store
   from an earlier version may have no `seal`, or a bad one, until its next change.
-- Back up and restore a store's three files together. An older `journal` beside a newer `seal` is
-  damage.
 - Records are numbered with 32 bits, so a store holds about four billion of each kind, and 16 GB of
   names. `check` handles up to 2^30 companies, and as many stakes inside groups.
