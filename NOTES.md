@@ -37,8 +37,9 @@ None.
   other second purchase is refused. That refusal comes before the one for going over 100%.
 - Unsized stakes take up none of a company's 100%, so one can be bought in a company that's fully
   owned. To give one a size, sell it and buy it again.
-- Selling a stake that isn't held is refused, and so is asking about an unknown company. Either of
-  those is reported before a sale of more than is held, or of a size from an unsized stake.
+- A request that names an unknown company is refused, unless it's a purchase. So is selling a stake
+  that isn't held, more than is held, or a size from an unsized stake. An unknown company is reported
+  first, and then a stake that isn't held.
 - Adding to a stake or selling part of it prints `no regrouping`, and counts as one bought or sold.
   `apply` judges each line in its turn, so a later sale doesn't excuse going over 100%.
 - A company may hold a stake in itself. That changes no group and no count.
