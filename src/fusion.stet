@@ -5,7 +5,7 @@
 part proofs/fusion
 
 import ./books { Books }
-import ./group_links { Link, as_graph }
+import ./group_links { Link, as_graph, leads_to }
 import ./layout { CompanyId, GroupId }
 import ./ledger { Ledger, are_distinct, is_before, is_reordered }
 import ./loop_search { Findings, are_links, goes_against }
@@ -89,7 +89,7 @@ fn reached(links: [Link], start: GroupId, is_forward: Bool) -> Set<GroupId> {
 
 fn targets_of(links: [Link], is_forward: Bool) -> Map<GroupId, List<GroupId>> {
   claim every near, targets in result {
-    every far in targets { links.has(Link.between(near, far, is_forward)) }
+    every far in targets { leads_to(links, near, far, is_forward) }
   }
 
   claim every link in links {

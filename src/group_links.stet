@@ -15,6 +15,14 @@ pub fn Link.ends(self, is_forward: Bool) -> (GroupId, GroupId) {
   if is_forward { (@source, @target) } else { (@target, @source) }
 }
 
+pub spec fn leads_to(links: [Link], near: GroupId, far: GroupId, is_forward: Bool) -> Bool {
+  if is_forward {
+    links.has(Link { source: near, target: far })
+  } else {
+    links.has(Link { source: far, target: near })
+  }
+}
+
 // What routes.stet proves of companies and stakes is true of any graph. This lets proofs use it for
 // groups and links.
 pub spec fn as_graph(links: [Link]) -> [Stake] {

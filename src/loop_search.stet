@@ -12,7 +12,7 @@
 part proofs/loop_search
 
 import ./books { Books, LinkCursor }
-import ./group_links { Link }
+import ./group_links { Link, leads_to }
 import ./layout { GroupId }
 import ./ledger { Ledger, is_before }
 import ./storage/pager { Pager }

@@ -15,7 +15,7 @@ spec fn is_short_of(is_forward: Bool, position: Int, limit: Int) -> Bool {
 }
 
 spec fn Search.has_followed(self, near: GroupId, far: GroupId) -> Bool {
-  @met.has(far) and @followed.has(Link.between(near, far, @is_forward))
+  @met.has(far) and leads_to(@followed, near, far, @is_forward)
 }
 
 // All that it has noted is true.
