@@ -125,7 +125,9 @@ inline fn read_owner(
         has_read(holdings, counted, members, members[..number])
       }
 
-      if is_counted(books.holding(edit pager, owner, member), least) { holdings.add(u32(number)) }
+      if may_be_at_least(books.holding(edit pager, owner, member), least) {
+        holdings.add(u32(number))
+      }
     }
 
     return
@@ -143,13 +145,14 @@ inline fn read_owner(
     }
 
     number = numbers.get(company) else continue
-    if least is none or is_counted(books.holding(edit pager, owner, company), least) {
+    if least is none or may_be_at_least(books.holding(edit pager, owner, company), least) {
       holdings.add(number)
     }
   }
 }
 
-fn is_counted(holding: Holding, least: Percent?) -> Bool {
+// With no threshold, any stake that's held is large enough.
+fn may_be_at_least(holding: Holding, least: Percent?) -> Bool {
   match holding {
     :nothing => false
     :unsized => true

@@ -4,7 +4,7 @@ proof fn counted_stakes_are_held(ledger: Ledger, least: Percent?) {
   claim every owner: CompanyId {
     every company: CompanyId {
       holds(counted_stakes(ledger, least), owner, company)
-        == is_counted(ledger.holding(Stake { owner, company }), least)
+        == may_be_at_least(ledger.holding(Stake { owner, company }), least)
     }
   }
 
