@@ -8,7 +8,7 @@ import ./layout { CompanyId, GroupId }
 import ./ledger { Ledger, are_distinct, is_reordered }
 import ./moves { move_company }
 import ./pieces { Pieces }
-import ./routes { Stake, holds, is_joined, joins_through, reach_is_transitive, reaches }
+import ./routes { Stake, is_joined, joins_through, reach_is_transitive, reaches }
 import ./storage/pager { Pager }
 import ./subgroups { are_circles, gather }
 import ./weights

@@ -6,11 +6,11 @@ part proofs/fusion
 
 import ./books { Books }
 import ./group_links { Link, as_graph, leads_to }
-import ./layout { CompanyId, GroupId }
+import ./layout { GroupId }
 import ./ledger { Ledger, are_distinct, is_before, is_reordered }
 import ./loop_search { Findings, are_links, goes_against }
 import ./moves { move_company }
-import ./routes { Stake, holds, is_joined, reaches }
+import ./routes { is_joined, reaches }
 import ./storage/pager { Pager }
 import ./weights
 

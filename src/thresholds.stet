@@ -6,9 +6,9 @@ part proofs/thresholds
 
 import ./books { Books }
 import ./layout { CompanyId, GroupId }
-import ./ledger { Holding, Ledger, are_distinct, is_before, no_route_leads_back }
+import ./ledger { Ledger, is_before, no_route_leads_back }
 import ./percent { Percent }
-import ./routes { Stake, holds, reaches }
+import ./routes { Stake, reaches }
 import ./storage/pager { Pager }
 import ./subgroups { are_circles, are_gathered, has_rank }
 
