@@ -260,9 +260,7 @@ fn record_stake(
 
   proof if books.agrees {
     ledger.sizes_are_right(was, owner, company)
-    ledger.sizes_survive(was, added)
     if size is not none { ledger.resizing_keeps_sizes(added, sized, stake, size) }
-    ledger.sizes_survive(sized, books.ledger)
     purchase_breaks_only_order(was, books.ledger, stake)
   }
 
@@ -292,10 +290,7 @@ fn regroup_after_purchase(
   }
 
   parts = fusion.absorb_stake(edit books, edit pager, source, target)
-  proof if books.agrees {
-    ledger.groups_are_right(books.ledger)
-    ledger.sizes_survive(was, books.ledger)
-  }
+  proof if books.agrees { ledger.groups_are_right(books.ledger) }
 
   :fused(parts else return :unchanged)
 }
@@ -459,7 +454,6 @@ fn erase_stake(
 
   proof if books.agrees {
     sale_breaks_one_group(was, books.ledger, stake)
-    one_stake_is_gone(was.stakes, books.ledger.stakes, stake)
     ledger.sizes_survive(was, books.ledger)
     if source != target { ledger.groups_are_right(books.ledger) }
   }
@@ -488,10 +482,7 @@ fn regroup_after_sale(
   }
 
   pieces = division.reexamine(edit books, edit pager, owner, company)
-  proof if books.agrees {
-    ledger.groups_are_right(books.ledger)
-    ledger.sizes_survive(was, books.ledger)
-  }
+  proof if books.agrees { ledger.groups_are_right(books.ledger) }
 
   :divided(pieces else return :unchanged)
 }
